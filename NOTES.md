@@ -1,0 +1,24 @@
+# Notes
+
+## Open questions about the spec
+- **What if a past display was over the allowance?** It's recorded anyway, since the light has
+  already fallen, and the answer names the worst window. Reservations in that window stay, for staff
+  to decide on. No new booking may touch the window, not even one at 0 lux.
+- **Can a display be canceled once it has begun?** Only its remaining days can. The days before
+  today still count, and a display that has ended can't be canceled.
+- **Is today past or future?** Future: it's the first day whose lights haven't been on yet. It can be
+  reserved or canceled, and can't be recorded. Someone who cancels after closing time should move
+  today on first.
+- **May two displays of one object share a day?** Yes, as with a gallery by day and a reception that
+  evening. Their light adds up. Nothing checks that the object can be in both places.
+- **Which window is the worst if several tie?** The earliest.
+
+## Rules that must always hold
+1. No booking takes my object over its allowance in any stretch of consecutive days, including
+   those that reach forward into a loan that's already promised.
+2. A booking that fits is accepted, even if it lands exactly on the limit.
+3. A display counts toward a window only for its days inside that window, and nothing is rounded.
+4. A refusal leaves every reservation as it was.
+5. A refusal names the worst window that the booking touches, and its exact excess.
+6. Light that has already fallen on my object is never forgotten.
+7. Canceling frees that booking's remaining light, and touches no other booking or object.
