@@ -1,0 +1,75 @@
+// The quantities of a light budget, and what "the light in a window" means.
+import time { Date, DayNumber }
+
+pub type Lux = Decimal(2) where it >= 0
+pub type DailyHours = Decimal(2) where 0 <= it <= 24
+
+// Four places hold any product of a Lux and a DailyHours, so nothing is ever rounded.
+pub type LuxHours = Decimal(4) where it >= 0
+
+// The longest window is the whole calendar, from year 0 to year 9999.
+pub type WindowDays = Int where 1 <= it <= 3_652_425
+
+// The most light that an object may get in any `window_days` consecutive days.
+pub data Allowance { lux_hours: LuxHours, window_days: WindowDays }
+
+// A total amount of light, in ten-thousandths of a lux-hour. It's wider than LuxHours so that an
+// absurd booking is refused like any other, and doesn't overflow.
+pub data Exposure { units: i128 }
+
+pub Exposure is Shown {
+  // Prints lux-hours, as in 12,000.5.
+  fn text(self) -> Text {
+    sign = if @units < 0 { "-" } else { "" }
+    size = @units.abs()
+    "{sign}{size / 10_000}.{Int(size % 10_000).zero_pad(4)}".with_commas().without_trailing_zeros()
+  }
+}
+
+// Consecutive days, including both the first and the last.
+pub data Period { first: DayNumber, last: DayNumber } where first <= last
+
+// Returns none if `last` is before `first`.
+pub fn Period.between(first: Date, last: Date) -> Period? {
+  if last.day_number() < first.day_number() { return none }
+  Period { first: first.day_number(), last: last.day_number() }
+}
+
+pub Period is Shown {
+  fn text(self) -> Text {
+    "{Date.from_day_number(@first)} to {Date.from_day_number(@last)}"
+  }
+}
+
+// When an object is lit, how brightly, and for how long each day.
+pub data Lighting { period: Period, lux: Lux, hours: DailyHours }
+
+// Returns one day's light, in Exposure's units.
+pub fn Lighting.daily_units(self) -> i128 {
+  claim result == @lux.units * @hours.units
+
+  i128(@lux.units) * i128(@hours.units)
+}
+
+// The claims of the other modules are all stated in these terms, which use Exposure's units.
+
+pub spec fn light_from(lighting: Lighting, day: Int) -> Int {
+  claim result >= 0
+
+  is_lit = lighting.period.first <= day <= lighting.period.last
+  if is_lit { lighting.lux.units * lighting.hours.units } else { 0 }
+}
+
+pub spec fn light_on(lightings: [Lighting], day: Int) -> Int {
+  lightings.sum(lighting => light_from(lighting, day))
+}
+
+// The light in the window of `days` days that begins on day `start`.
+pub spec fn light_in(lightings: [Lighting], start: Int, days: Int) -> Int {
+  range_list(start, start + days).sum(day => light_on(lightings, day))
+}
+
+// Whether that window has a day in common with `period`.
+pub spec fn touches(period: Period, start: Int, days: Int) -> Bool {
+  start <= period.last and period.first < start + days
+}
