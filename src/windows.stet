@@ -1,0 +1,105 @@
+// Finds the window with the most light, among all those that touch a period.
+import ./light { Exposure, Lighting, Period, WindowDays, light_from, light_in, light_on, touches }
+
+// The `days` consecutive days that begin on day `start`, and the light in them.
+pub data Window { start: Int, days: WindowDays, exposure: Exposure }
+
+const first_calendar_day = -719_528
+const last_calendar_day = 2_932_896
+
+// Returns the window's dates. One that runs off the calendar is cut there, where nothing is lit.
+pub fn Window.period(self) -> Period {
+  Period {
+    first: max(@start, first_calendar_day),
+    last: min(@start + @days - 1, last_calendar_day),
+  }
+}
+
+// Returns the light on each of the `count` days from day `from`. Each lighting is only marked where
+// it begins and ends, so a long one costs no more than a short one.
+fn daily_light(lightings: [Lighting], from: Int, count: Size) -> List<i128> {
+  claim result.size == count
+  claim every i in 0..count { result[i] == light_on(lightings, from + i) }
+
+  var changes = List.filled(count, i128(0))
+  for at, lighting in lightings {
+    invariant changes.size == count
+    invariant every i in 0..count {
+      changes[i]
+        == light_on(lightings[..at], from + i)
+          - if i == 0 { 0 } else { light_on(lightings[..at], from + i - 1) }
+    }
+
+    on = max(lighting.period.first - from, 0)
+    off = lighting.period.last + 1 - from
+    if on >= count or off <= 0 { continue }
+    changes[on] += lighting.daily_units()
+    if off < count { changes[off] -= lighting.daily_units() }
+  }
+
+  for day in 1..count {
+    invariant changes.size == count
+    invariant every i in 0..min(day, count) { changes[i] == light_on(lightings, from + i) }
+    invariant every i in day..count {
+      changes[i] == light_on(lightings, from + i) - light_on(lightings, from + i - 1)
+    }
+
+    changes[day] += changes[day - 1]
+  }
+
+  changes
+}
+
+// Whether `window` has the most light of all those that touch `period`, and is the earliest if
+// several tie.
+pub spec fn is_worst(window: Window, lightings: [Lighting], period: Period, days: Int) -> Bool {
+  window.days == days
+    and touches(period, window.start, days)
+    and window.exposure.units == light_in(lightings, window.start, days)
+    and every start: Int {
+      if touches(period, start, days) {
+        light_in(lightings, start, days) <= window.exposure.units
+          and (start >= window.start or light_in(lightings, start, days) < window.exposure.units)
+      }
+    }
+}
+
+pub fn worst_window(lightings: [Lighting], period: Period, days: WindowDays) -> Window {
+  claim is_worst(result, lightings, period, days)
+
+  earliest = period.first - days + 1
+  daily = daily_light(lightings, earliest, period.last + days - earliest)
+
+  var units: i128 = 0
+  for i in 0..days {
+    invariant units == light_in(lightings, earliest, i)
+
+    units += daily[i]
+  }
+
+  var worst = Window { start: earliest, days, exposure: Exposure { units } }
+  for start in earliest + 1..period.last + 1 {
+    invariant units == light_in(lightings, start - 1, days)
+    invariant worst.days == days and earliest <= worst.start < start
+    invariant worst.exposure.units == light_in(lightings, worst.start, days)
+    invariant every other in earliest..start {
+      light_in(lightings, other, days) <= worst.exposure.units
+        and (other >= worst.start or light_in(lightings, other, days) < worst.exposure.units)
+    }
+
+    // The window moves on by a day, so it gains its new last day and loses its old first one.
+    proof window_slides(lightings, start, days)
+    units += daily[start - earliest + days - 1] - daily[start - earliest - 1]
+    if units > worst.exposure.units { worst = Window { start, days, exposure: Exposure { units } } }
+  }
+
+  worst
+}
+
+proof fn window_slides(lightings: [Lighting], start: Int, days: Int) {
+  require days >= 1
+  claim light_in(lightings, start, days)
+    == light_in(lightings, start - 1, days)
+      + light_on(lightings, start + days - 1)
+      - light_on(lightings, start - 1)
+}
