@@ -1,0 +1,112 @@
+// One object's light budget: its allowance, and every display that has lit it or will.
+//
+// `today` is always the first day whose lights haven't been on yet.
+import time { Date }
+import ./light { Allowance, Exposure, Lighting, Period, light_in, touches }
+import ./windows { Window, is_worst, worst_window }
+
+pub type Kind = display | loan
+
+// A display or a loan. Its label tells it from the object's others.
+pub data Entry { label: Text, kind: Kind, lighting: Lighting }
+
+// A window that's over the allowance, and by how much.
+pub data Overrun { window: Window, excess: Exposure }
+
+// A request that makes no sense, whatever the light. It changes nothing.
+pub table Mistake | message: Str {
+  label_taken     | "the object already has a display or loan with that label"
+  starts_in_past  | "a reservation can't begin before today"
+}
+
+// A reservation that would go over the allowance. It changes nothing.
+pub data Refusal { worst: Overrun }
+
+pub type Budget { pub readonly allowance: Allowance, pub readonly entries: List<Entry> }
+  // No two entries have the same label.
+  claim every i in 0..@entries.size {
+    every j in 0..i { @entries[i].label != @entries[j].label }
+  }
+
+pub fn Budget.new(allowance: Allowance) -> Budget {
+  claim result.allowance == allowance and result.entries.is_empty()
+
+  Budget { allowance, entries: [] }
+}
+
+pub fn Budget.lightings(self) -> List<Lighting> {
+  claim result == @entries.map(entry => entry.lighting)
+
+  @entries.map(entry => entry.lighting)
+}
+
+pub spec fn Budget.has_label(self, label: Str) -> Bool {
+  any entry in @entries { entry.label == label }
+}
+
+// The light in the object's window that begins on day `start`.
+pub spec fn Budget.light_at(self, start: Int) -> Int {
+  light_in(@lightings(), start, @allowance.window_days)
+}
+
+// Whether every window that touches `period` is within the allowance.
+pub spec fn fits(lightings: [Lighting], period: Period, allowance: Allowance) -> Bool {
+  every start: Int {
+    if touches(period, start, allowance.window_days) {
+      light_in(lightings, start, allowance.window_days) <= allowance.lux_hours.units
+    }
+  }
+}
+
+// Whether `overrun` is the worst window that touches `period`, with its exact excess.
+pub spec fn is_worst_overrun(
+  overrun: Overrun,
+  lightings: [Lighting],
+  period: Period,
+  allowance: Allowance,
+) -> Bool {
+  is_worst(overrun.window, lightings, period, allowance.window_days)
+    and overrun.excess.units == overrun.window.exposure.units - allowance.lux_hours.units
+    and overrun.excess.units > 0
+}
+
+// Returns the worst window that `lighting` would touch if it were added, or none if they'd all be
+// within the allowance. Use it to try shorter dates or dimmer lights.
+pub fn Budget.overrun_with(self, lighting: Lighting) -> Overrun? {
+  spec together = @lightings() + [lighting]
+  claim (result is none) == fits(together, lighting.period, @allowance)
+  claim if result is some(overrun) {
+    is_worst_overrun(overrun, together, lighting.period, @allowance)
+  }
+
+  window = worst_window(@lightings() + [lighting], lighting.period, @allowance.window_days)
+  excess = window.exposure.units - i128(@allowance.lux_hours.units)
+  if excess > 0 { Overrun { window, excess: Exposure { units: excess } } } else { none }
+}
+
+// Books a future display or loan, unless a window that it touches would go over the allowance.
+pub fn Budget.reserve(edit self, entry: Entry, today: Date) {
+  spec period = entry.lighting.period
+  spec together = (old self).lightings() + [entry.lighting]
+  spec is_sensible = period.first >= today.day_number() and not (old self).has_label(entry.label)
+  claim succeeds == (is_sensible and fits(together, period, old @allowance))
+  claim if succeeds {
+    @entries == old @entries + [entry] and @allowance == old @allowance
+  }
+
+  claim if fails { identical(self, old self) }
+  claim (fails Mistake(_)) == not is_sensible
+  claim if fails Refusal(refusal) {
+    is_worst_overrun(refusal.worst, together, period, @allowance)
+  }
+
+  // The harm: whichever window you look at, it's within the allowance or has gained no light.
+  claim every start: Int {
+    @light_at(start) <= @allowance.lux_hours.units or @light_at(start) == (old self).light_at(start)
+  }
+
+  if entry.lighting.period.first < today.day_number() { fail Mistake.starts_in_past }
+  if @entries.any(other => other.label == entry.label) { fail Mistake.label_taken }
+  if @overrun_with(entry.lighting) is some(worst) { fail Refusal { worst } }
+  @entries.push(entry)
+}

@@ -1,0 +1,68 @@
+import ./light { LuxHours, WindowDays }
+import ./samples { date, lit }
+
+const new_year = Date { year: 2027, month: 1, day: 1 }
+
+fn budget_of(lux_hours: LuxHours, window_days: WindowDays) -> Budget {
+  Budget.new(Allowance { lux_hours, window_days })
+}
+
+fn Overrun.summary(self) -> Text { "{@window.period()} over by {@excess}" }
+
+// Reserves a display on New Year's Day, and says how that went.
+fn Budget.book(edit self, label: Str, lighting: Lighting) -> Text {
+  @reserve(Entry { label, kind: :display, lighting }, new_year) catch e {
+    return match e {
+      Refusal(refusal) => refusal.worst.summary()
+      Mistake(mistake) => mistake.name
+    }
+  }
+
+  "reserved"
+}
+
+test "landing exactly on the limit is fine, and the least bit more is refused" {
+  var budget = budget_of(12_000, 365)
+  expect budget.book("spring", lit("2027-04-01", "2027-04-30", 50, 8)) == "reserved"
+  expect budget.book("glimpse", lit("2027-05-01", "2027-05-01", 0.01, 0.01))
+    == "2026-05-02 to 2027-05-01 over by 0.0001"
+}
+
+test "a window that reaches forward into a promised loan refuses a booking, and the loan stays" {
+  var budget = budget_of(15_000, 365)
+  loan = Entry { label: "lyon", kind: :loan, lighting: lit("2027-11-01", "2027-11-30", 50, 8) }
+  budget.reserve(loan, new_year)
+  expect budget.book("spring", lit("2027-03-01", "2027-03-10", 50, 8))
+    == "2026-12-01 to 2027-11-30 over by 1,000"
+  expect budget.entries == [loan]
+
+  // Either a shorter show or dimmer lights will do.
+  expect budget.overrun_with(lit("2027-03-01", "2027-03-07", 50, 8)) is none
+  expect budget.book("spring", lit("2027-03-01", "2027-03-10", 37.5, 8)) == "reserved"
+}
+
+test "the allowance comes back a day at a time, and not with the new year" {
+  var budget = budget_of(12_000, 365)
+  expect budget.book("first", lit("2029-12-01", "2029-12-30", 50, 8)) == "reserved"
+  expect budget.book("second", lit("2030-11-30", "2030-12-29", 50, 8))
+    == "2029-12-01 to 2030-11-30 over by 400"
+  expect budget.book("second", lit("2030-12-01", "2030-12-30", 50, 8)) == "reserved"
+}
+
+test "a display that's longer than the window is judged a window at a time" {
+  var budget = budget_of(2800, 7)
+  expect budget.book("permanent", lit("2027-01-01", "2036-12-31", 50, 8)) == "reserved"
+}
+
+test "an absurd booking is refused, and doesn't overflow" {
+  var budget = budget_of(0, 365)
+  expect budget.book("sun", lit("2027-01-01", "2027-12-31", 90_000_000_000_000_000, 24))
+    == "2027-01-01 to 2027-12-31 over by 788,400,000,000,000,000,000"
+}
+
+test "a reservation needs a new label, and can begin today but no earlier" {
+  var budget = budget_of(12_000, 365)
+  expect budget.book("winter", lit("2026-12-31", "2027-01-02", 50, 8)) == "starts_in_past"
+  expect budget.book("winter", lit("2027-01-01", "2027-01-02", 50, 8)) == "reserved"
+  expect budget.book("winter", lit("2027-02-01", "2027-02-02", 50, 8)) == "label_taken"
+}
