@@ -17,6 +17,7 @@ pub data Overrun { window: Window, excess: Exposure }
 pub table Mistake | message: Str {
   label_taken     | "the object already has a display or loan with that label"
   starts_in_past  | "a reservation can't begin before today"
+  not_over_yet    | "a past display has to end before today"
 }
 
 // A reservation that would go over the allowance. It changes nothing.
@@ -34,11 +35,9 @@ pub fn Budget.new(allowance: Allowance) -> Budget {
   Budget { allowance, entries: [] }
 }
 
-pub fn Budget.lightings(self) -> List<Lighting> {
-  claim result == @entries.map(entry => entry.lighting)
+pub fn Budget.lightings(self) -> List<Lighting> { @entries.map(entry => entry.lighting) }
 
-  @entries.map(entry => entry.lighting)
-}
+fn Budget.find(self, label: Str) -> Int? { @entries.find_where(entry => entry.label == label) }
 
 pub spec fn Budget.has_label(self, label: Str) -> Bool {
   any entry in @entries { entry.label == label }
@@ -84,6 +83,31 @@ pub fn Budget.overrun_with(self, lighting: Lighting) -> Overrun? {
   if excess > 0 { Overrun { window, excess: Exposure { units: excess } } } else { none }
 }
 
+// Records a past display or loan. The light has already fallen, so it's recorded even if it's over
+// the allowance, and the worst window is returned. That may hold reservations, which stay.
+pub fn Budget.record(edit self, entry: Entry, today: Date) -> Overrun? {
+  spec period = entry.lighting.period
+  claim succeeds == (period.last < today.day_number() and not (old self).has_label(entry.label))
+  claim if succeeds {
+    @entries == old @entries + [entry] and @allowance == old @allowance
+  }
+
+  claim if fails { identical(self, old self) }
+  claim if succeeds {
+    match result {
+      none => fits(@lightings(), period, @allowance)
+      some(overrun) => is_worst_overrun(overrun, @lightings(), period, @allowance)
+    }
+  }
+
+  // Without this test, a future display could get in unchecked.
+  if entry.lighting.period.last >= today.day_number() { fail Mistake.not_over_yet }
+  if @find(entry.label) is not none { fail Mistake.label_taken }
+  overrun = @overrun_with(entry.lighting)
+  @entries.push(entry)
+  overrun
+}
+
 // Books a future display or loan, unless a window that it touches would go over the allowance.
 pub fn Budget.reserve(edit self, entry: Entry, today: Date) {
   spec period = entry.lighting.period
@@ -106,7 +130,7 @@ pub fn Budget.reserve(edit self, entry: Entry, today: Date) {
   }
 
   if entry.lighting.period.first < today.day_number() { fail Mistake.starts_in_past }
-  if @entries.any(other => other.label == entry.label) { fail Mistake.label_taken }
+  if @find(entry.label) is not none { fail Mistake.label_taken }
   if @overrun_with(entry.lighting) is some(worst) { fail Refusal { worst } }
   @entries.push(entry)
 }

@@ -66,3 +66,44 @@ test "a reservation needs a new label, and can begin today but no earlier" {
   expect budget.book("winter", lit("2027-01-01", "2027-01-02", 50, 8)) == "reserved"
   expect budget.book("winter", lit("2027-02-01", "2027-02-02", 50, 8)) == "label_taken"
 }
+
+fn past(label: Str, lighting: Lighting) -> Entry { Entry { label, kind: :display, lighting } }
+
+test "a past display counts against a booking for its days inside the window" {
+  var budget = budget_of(4000, 30)
+  expect budget.record(past("autumn", lit("2026-11-15", "2026-12-10", 10, 10)), new_year) is none
+
+  // The worst window has 6 of autumn's days, for 600 lux-hours, and all of winter's 3,600.
+  expect budget.book("winter", lit("2027-01-01", "2027-01-03", 150, 8))
+    == "2026-12-05 to 2027-01-03 over by 200"
+}
+
+test "a past display that's over the allowance is recorded, and blocks only its own windows" {
+  var budget = budget_of(1000, 30)
+  overrun = budget.record(past("sunny", lit("2026-12-31", "2026-12-31", 500, 8)), new_year)
+  expect overrun?.summary() == "2026-12-02 to 2026-12-31 over by 3,000"
+  expect budget.book("dark", lit("2027-01-29", "2027-01-29", 0, 0))
+    == "2026-12-31 to 2027-01-29 over by 3,000"
+  expect budget.book("later", lit("2027-01-30", "2027-01-30", 50, 8)) == "reserved"
+}
+
+test "a late record that puts a reservation over says so, and keeps the reservation" {
+  var budget = budget_of(1000, 30)
+  expect budget.book("winter", lit("2027-01-05", "2027-01-06", 50, 8)) == "reserved"
+  overrun = budget.record(past("forgotten", lit("2026-12-20", "2026-12-20", 50, 8)), new_year)
+  expect overrun?.summary() == "2026-12-08 to 2027-01-06 over by 200"
+  expect budget.entries.map(entry => entry.label) == ["winter", "forgotten"]
+}
+
+test "a record needs a new label, and has to end before today" {
+  var budget = budget_of(12_000, 365)
+  expect budget.record(
+    past("a", lit("2026-12-30", "2027-01-01", 50, 8)),
+    new_year,
+  ) fails :not_over_yet
+  expect budget.record(past("a", lit("2026-12-30", "2026-12-31", 50, 8)), new_year) is none
+  expect budget.record(
+    past("a", lit("2026-11-01", "2026-11-02", 50, 8)),
+    new_year,
+  ) fails :label_taken
+}
