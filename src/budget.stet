@@ -2,7 +2,7 @@
 //
 // `today` is always the first day whose lights haven't been on yet.
 import time { Date }
-import ./light { Allowance, Exposure, Lighting, Period, light_in, touches }
+import ./light { Allowance, Exposure, Lighting, Period, light_from, light_in, light_on, touches }
 import ./windows { Window, is_worst, worst_window }
 
 pub type Kind = display | loan
@@ -18,6 +18,8 @@ pub table Mistake | message: Str {
   label_taken     | "the object already has a display or loan with that label"
   starts_in_past  | "a reservation can't begin before today"
   not_over_yet    | "a past display has to end before today"
+  unknown_label   | "the object has no display or loan with that label"
+  already_over    | "that display or loan has ended, so it can't be canceled"
 }
 
 // A reservation that would go over the allowance. It changes nothing.
@@ -133,4 +135,52 @@ pub fn Budget.reserve(edit self, entry: Entry, today: Date) {
   if @find(entry.label) is not none { fail Mistake.label_taken }
   if @overrun_with(entry.lighting) is some(worst) { fail Refusal { worst } }
   @entries.push(entry)
+}
+
+// Cancels a reservation from today on, and returns the days that this frees. If it has begun, its
+// earlier days stay, as a past display with the same label.
+pub fn Budget.cancel(edit self, label: Str, today: Date) -> Period {
+  spec now = today.day_number()
+  claim succeeds
+    == any entry in old @entries { entry.label == label and entry.lighting.period.last >= now }
+  claim if fails { identical(self, old self) }
+  claim @allowance == old @allowance
+
+  // Each day from today loses just that reservation's light.
+  claim if succeeds {
+    every entry in old @entries {
+      if entry.label == label {
+        result.first == max(entry.lighting.period.first, now)
+          and result.last == entry.lighting.period.last
+          and every day: Int {
+            if day >= now {
+              light_on(@lightings(), day)
+                == light_on((old self).lightings(), day) - light_from(entry.lighting, day)
+            }
+          }
+      }
+    }
+  }
+
+  // The harms: light that has fallen is forgotten, or another booking is lost.
+  claim every day: Int {
+    if day < now {
+      light_on(@lightings(), day) == light_on((old self).lightings(), day)
+    }
+  }
+
+  claim every entry in old @entries { entry.label == label or @entries.has(entry) }
+
+  at = @find(label) else fail Mistake.unknown_label
+  period = @entries[at].lighting.period
+  first_unlit = today.day_number()
+  if period.last < first_unlit { fail Mistake.already_over }
+
+  if period.first >= first_unlit {
+    _ = @entries.remove(at)
+    return period
+  }
+
+  @entries[at].lighting.period = Period { first: period.first, last: first_unlit - 1 }
+  Period { first: first_unlit, last: period.last }
 }

@@ -107,3 +107,21 @@ test "a record needs a new label, and has to end before today" {
     new_year,
   ) fails :label_taken
 }
+
+test "canceling frees a reservation's light and its label" {
+  var budget = budget_of(12_000, 365)
+  april = lit("2027-04-01", "2027-04-30", 50, 8)
+  expect budget.book("spring", april) == "reserved"
+  expect budget.cancel("spring", date("2027-04-01")) == april.period
+  expect budget.entries.is_empty()
+  expect budget.book("spring", lit("2027-05-01", "2027-05-30", 50, 8)) == "reserved"
+}
+
+test "canceling a display that has begun keeps the days that were lit" {
+  var budget = budget_of(12_000, 365)
+  expect budget.book("spring", lit("2027-04-01", "2027-04-30", 50, 8)) == "reserved"
+  expect "{budget.cancel("spring", date("2027-04-30"))}" == "2027-04-30 to 2027-04-30"
+  expect budget.lightings() == [lit("2027-04-01", "2027-04-29", 50, 8)]
+  expect budget.cancel("spring", date("2027-04-30")) fails :already_over
+  expect budget.cancel("summer", date("2027-04-30")) fails :unknown_label
+}
