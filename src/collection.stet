@@ -1,0 +1,113 @@
+// The library's front door: a museum's objects, each with its own budget, and today's date.
+//
+// Today only moves forward, so a day that has been lit can never be canceled by backdating.
+import time { Date }
+import ./budget { Budget, Entry, Overrun, Refusal, fits, is_worst_overrun }
+import ./light { Allowance, Period, light_on }
+
+// A request that makes no sense for this collection. It changes nothing.
+pub table CollectionMistake | message: Str {
+  unknown_object            | "there's no object with that name"
+  name_taken                | "there's already an object with that name"
+  today_goes_back           | "today can't move backward"
+}
+
+// `today` is the first day whose lights haven't been on yet.
+pub type Collection { pub readonly today: Date, pub readonly budgets: Map<Text, Budget> }
+  claim every method { @today.day_number() >= (old @today).day_number() }
+
+pub fn Collection.new(today: Date) -> Collection { Collection { today, budgets: Map() } }
+
+pub fn Collection.advance_to(edit self, today: Date) {
+  claim identical(@budgets, old @budgets)
+
+  if today.day_number() < @today.day_number() { fail CollectionMistake.today_goes_back }
+  @today = today
+}
+
+// Whether every object but `object` is as it was in `before`.
+spec fn Collection.keeps_others(self, before: Collection, object: Str) -> Bool {
+  every name: Text {
+    name == object or @budgets.get(name) == before.budgets.get(name)
+  }
+}
+
+pub fn Collection.add_object(edit self, object: Str, allowance: Allowance) {
+  claim succeeds == not (old @budgets).has(object)
+  claim if succeeds { @budgets.get(object) == Budget.new(allowance) }
+  claim if fails { identical(self, old self) }
+  claim @keeps_others(old self, object)
+
+  if @budgets.has(object) { fail CollectionMistake.name_taken }
+  @budgets[object] = Budget.new(allowance)
+}
+
+pub fn Collection.budget(self, object: Str) -> read Budget {
+  @budgets.get(object) else fail CollectionMistake.unknown_object
+}
+
+// Records a past display or loan, and returns the worst window if it's over the allowance.
+pub fn Collection.record(edit self, object: Str, entry: Entry) -> Overrun? {
+  claim if succeeds {
+    @budgets[object].entries == (old @budgets)[object].entries + [entry]
+  }
+
+  claim if succeeds { entry.lighting.period.last < @today.day_number() }
+  claim if fails { identical(self, old self) }
+  claim @keeps_others(old self, object)
+
+  edit budget = @budgets.get(object) else fail CollectionMistake.unknown_object
+  budget.record(entry, @today)
+}
+
+// Books a future display or loan, or fails with a Refusal if it would go over the allowance.
+pub fn Collection.reserve(edit self, object: Str, entry: Entry) {
+  spec period = entry.lighting.period
+  claim succeeds
+    == ((old @budgets).get(object) is some(before)
+      and period.first >= @today.day_number()
+      and not before.has_label(entry.label)
+      and fits(before.lightings() + [entry.lighting], period, before.allowance))
+  claim if succeeds {
+    @budgets[object].entries == (old @budgets)[object].entries + [entry]
+  }
+
+  claim if fails { identical(self, old self) }
+  claim if fails Refusal(refusal) {
+    before = @budgets[object]
+    is_worst_overrun(refusal.worst, before.lightings() + [entry.lighting], period, before.allowance)
+  }
+
+  claim @keeps_others(old self, object)
+
+  // The harm: whichever window you look at, it's within the allowance or has gained no light.
+  claim if succeeds {
+    before = (old @budgets)[object]
+    after = @budgets[object]
+    every start: Int {
+      after.light_at(start) <= before.allowance.lux_hours.units
+        or after.light_at(start) == before.light_at(start)
+    }
+  }
+
+  edit budget = @budgets.get(object) else fail CollectionMistake.unknown_object
+  budget.reserve(entry, @today)
+}
+
+// Cancels a reservation from today on, and returns the days that this frees.
+pub fn Collection.cancel(edit self, object: Str, label: Str) -> Period {
+  claim if fails { identical(self, old self) }
+  claim @keeps_others(old self, object)
+
+  // The harm: light that has fallen is forgotten.
+  claim if succeeds {
+    every day: Int {
+      day >= @today.day_number()
+        or light_on(@budgets[object].lightings(), day)
+          == light_on((old @budgets)[object].lightings(), day)
+    }
+  }
+
+  edit budget = @budgets.get(object) else fail CollectionMistake.unknown_object
+  budget.cancel(label, @today)
+}
