@@ -1,11 +1,20 @@
 // The quantities of a light budget, and what "the light in a window" means.
 import time { Date, DayNumber }
 
-pub type Lux = Decimal(2) where it >= 0
-pub type DailyHours = Decimal(2) where 0 <= it <= 24
+pub type AnyLux = Decimal(2)
+pub type AnyHours = Decimal(2)
 
 // Four places hold any product of a Lux and a DailyHours, so nothing is ever rounded.
-pub type LuxHours = Decimal(4) where it >= 0
+pub type AnyLuxHours = Decimal(4)
+
+pub type Lux = AnyLux where it >= 0
+pub type DailyHours = AnyHours where 0 <= it <= 24
+pub type LuxHours = AnyLuxHours where it >= 0
+
+// These return none for a number that's out of range, or has too many decimal places.
+pub fn read_lux(text: Str) -> Lux? { Lux.of(try AnyLux.read(text)) }
+pub fn read_hours(text: Str) -> DailyHours? { DailyHours.of(try AnyHours.read(text)) }
+pub fn read_lux_hours(text: Str) -> LuxHours? { LuxHours.of(try AnyLuxHours.read(text)) }
 
 // The longest window is the whole calendar, from year 0 to year 9999.
 pub type WindowDays = Int where 1 <= it <= 3_652_425

@@ -1,0 +1,83 @@
+// Reads one line of the command's file. README.md describes the format.
+import time { Date }
+import ./budget { Entry, Kind }
+import ./light { Allowance, Lighting, Period, WindowDays }
+
+pub type Statement =
+  | today(Date)
+  | object(name: Text, Allowance)
+  | record(object: Text, Entry)
+  | reserve(object: Text, Entry)
+  | cancel(object: Text, label: Text)
+  | list(object: Text)
+
+pub data BadLine { message: Text }
+
+const entry_form = "OBJECT display|loan LABEL DATE to DATE N lux N hours"
+
+// Returns none for a blank line or a comment.
+pub fn parse(line: Str) -> Statement? {
+  words = line.words().list()
+  keyword = try words.first()
+  if keyword.starts_with("#") { return none }
+
+  match words {
+    ["today", date] => :today(parse_date(date))
+    ["object", name, amount, "lux-hours", "per", days, "days" | "day"] =>
+      :object(name, parse_allowance(amount, days))
+    ["record", object, ..] => :record(object, parse_entry(keyword, words[2..]))
+    ["reserve", object, ..] => :reserve(object, parse_entry(keyword, words[2..]))
+    ["cancel", object, label] => :cancel(object, label)
+    ["list", object] => :list(object)
+    else => fail wrong_form(keyword)
+  }
+}
+
+fn wrong_form(keyword: Str) -> BadLine {
+  message = match keyword {
+    "today" => "expected: today DATE"
+    "object" => "expected: object NAME N lux-hours per N days"
+    "record" | "reserve" => "expected: {keyword} {entry_form}"
+    "cancel" => "expected: cancel OBJECT LABEL"
+    "list" => "expected: list OBJECT"
+    else => "expected today, object, record, reserve, cancel or list, but found '{keyword}'"
+  }
+
+  BadLine { message }
+}
+
+fn wrong_word(expected: Str, word: Str) -> BadLine {
+  BadLine { message: "expected {expected}, but found '{word}'" }
+}
+
+fn parse_allowance(amount: Str, days: Str) -> Allowance {
+  Allowance {
+    lux_hours: light.read_lux_hours(amount)
+      else fail wrong_word("0 to 922 trillion lux-hours, with at most 4 decimal places", amount),
+    window_days: parse_window_days(days) else fail wrong_word("1 to 3652425 days", days),
+  }
+}
+
+fn parse_window_days(word: Str) -> WindowDays? { WindowDays.of(try word.to_int()) }
+
+fn parse_entry(keyword: Str, words: [Str]) -> Entry {
+  [kind, label, first, "to", last, lux, "lux", hours, "hours" | "hour"] =
+    words else fail wrong_form(keyword)
+
+  Entry {
+    kind: Kind.from_name(kind) else fail wrong_word("display or loan", kind),
+    label,
+    lighting: Lighting {
+      period: Period.between(parse_date(first), parse_date(last))
+        else fail BadLine { message: "the last day is before the first" },
+      lux: light.read_lux(lux)
+        else fail wrong_word("0 to 92 quadrillion lux, with at most 2 decimal places", lux),
+      hours: light.read_hours(hours)
+        else fail wrong_word("0 to 24 hours, with at most 2 decimal places", hours),
+    },
+  }
+}
+
+fn parse_date(word: Str) -> Date {
+  Date.parse(word) else fail wrong_word("a date such as 2027-03-31", word)
+}

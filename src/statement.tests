@@ -1,0 +1,67 @@
+import ./samples { date, lit }
+
+fn complaint(line: Str) -> Text {
+  _ = parse(line) catch bad { return bad.message }
+  "none"
+}
+
+test "each kind of line" {
+  loan = Entry { label: "lyon", kind: :loan, lighting: lit("2027-03-01", "2027-03-31", 37.5, 7.25) }
+  details = "T.12-1990 loan lyon 2027-03-01 to 2027-03-31 37.5 lux 7.25 hours"
+  expect parse("today 2027-01-06") == :today(date("2027-01-06"))
+  expect parse("object étole 15000.5 lux-hours per 365 days")
+    == :object("étole", Allowance { lux_hours: 15_000.5, window_days: 365 })
+  expect parse("record {details}") == :record("T.12-1990", loan)
+  expect parse("reserve {details}") == :reserve("T.12-1990", loan)
+  expect parse("  cancel\tquilt   lyon ") == :cancel("quilt", "lyon")
+  expect parse("list quilt") == :list("quilt")
+  expect parse(each("", " \t", "# list quilt", "  #")) is none
+}
+
+test "a line of the wrong form says what was expected" {
+  expect complaint("book quilt")
+    == "expected today, object, record, reserve, cancel or list, but found 'book'"
+  expect complaint("today") == "expected: today DATE"
+  expect complaint("object quilt 15000 365") == "expected: object NAME N lux-hours per N days"
+  expect complaint("cancel quilt") == "expected: cancel OBJECT LABEL"
+  expect complaint("list quilt now") == "expected: list OBJECT"
+  expect complaint(each("reserve", "reserve q loan a 2027-03-01 to 2027-03-31 8 hours 50 lux"))
+    == "expected: reserve OBJECT display|loan LABEL DATE to DATE N lux N hours"
+  expect complaint("record q show a 2027-03-01 to 2027-03-31 50 lux 8 hours")
+    == "expected display or loan, but found 'show'"
+}
+
+test "dates have to exist, and be in order" {
+  expect complaint("today 2027-02-29")
+    == "expected a date such as 2027-03-31, but found '2027-02-29'"
+  expect complaint("record q loan a 2027-03-02 to 2027-03-01 50 lux 8 hours")
+    == "the last day is before the first"
+}
+
+test "a number that's out of range or too fine is rejected, and never rounded" {
+  march = "record q loan a 2027-03-01 to 2027-03-31"
+  for lux in ["-1", "50.001", "1,000", "100000000000000000", "bright"] {
+    expect complaint("{march} {lux} lux 8 hours")
+      == "expected 0 to 92 quadrillion lux, with at most 2 decimal places, but found '{lux}'"
+  }
+
+  for hours in ["-1", "24.01", "7.333", "7:30"] {
+    expect complaint("{march} 50 lux {hours} hours")
+      == "expected 0 to 24 hours, with at most 2 decimal places, but found '{hours}'"
+  }
+
+  for amount in ["-1", "0.00001", "1000000000000000"] {
+    expect complaint("object q {amount} lux-hours per 1 day")
+      == "expected 0 to 922 trillion lux-hours, with at most 4 decimal places, but found '{amount}'"
+  }
+
+  for days in ["0", "1.5", "3652426"] {
+    expect complaint("object q 1 lux-hours per {days} days")
+      == "expected 1 to 3652425 days, but found '{days}'"
+  }
+}
+
+test "any entry reads back as it was written" (kind: Kind, lighting: Lighting) {
+  line = "reserve q {kind.name} a {lighting.period} {lighting.lux} lux {lighting.hours} hours"
+  expect parse(line) == :reserve("q", Entry { label: "a", kind, lighting })
+}
