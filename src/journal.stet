@@ -1,0 +1,97 @@
+// Carries out a budget file's lines in order, and words the answer to each.
+import printf
+import ./budget { Entry, Mistake, Overrun, Refusal }
+import ./collection { Collection, CollectionMistake }
+import ./statement { BadLine, Statement }
+
+pub type Journal {
+  collection: Collection? = none,  // The first `today` line makes it.
+  pub readonly line_number: Int = 0,
+  pub readonly output: Text = "",
+  pub readonly has_overrun: Bool = false,  // A booking was refused, or a record was over.
+}
+
+pub fn Journal.new() -> Journal { Journal {} }
+
+pub fn Journal.run_line(edit self, line: [u8]) fails BadLine {
+  @line_number += 1
+  text = line.utf8() else fail BadLine { message: "the line isn't UTF-8" }
+  next = statement.parse(text) else return
+  if @collection is none and next is :today(today) { @collection = Collection.new(today) }
+  edit collection = @collection else fail BadLine { message: "expected a today line first" }
+
+  answer = carry_out(edit collection, next) catch e {
+    match e {
+      Mistake(mistake) => fail BadLine { message: mistake.message }
+      CollectionMistake(mistake) => fail BadLine { message: mistake.message }
+    }
+  }
+
+  if answer.is_overrun { @has_overrun = true }
+  for each in answer.lines {
+    @output.add("line {@line_number}: {printf.replace_control_chars(each)}\n")
+  }
+}
+
+type Answer { lines: List<Text> = [], is_overrun: Bool = false }
+
+fn carry_out(edit collection: Collection, next: Statement) -> Answer {
+  match next {
+    :today(today) => {
+      collection.advance_to(today)
+      Answer {}
+    }
+    :object(name, allowance) => {
+      collection.add_object(name, allowance)
+      Answer {}
+    }
+    :record(object, entry) => record(edit collection, object, entry)
+    :reserve(object, entry) => reserve(edit collection, object, entry)
+    :cancel(object, label) => {
+      freed = collection.cancel(object, label)
+      Answer { lines: ["canceled {object} {label}, which frees {freed}"] }
+    }
+    :list(object) => list(collection, object)
+  }
+}
+
+fn record(edit collection: Collection, object: Str, entry: Entry) -> Answer {
+  name = title(object, entry)
+  worst = collection.record(object, entry) else return Answer { lines: ["recorded {name}"] }
+  Answer {
+    lines: ["recorded {name}, OVER THE ALLOWANCE: {describe(worst, "has")}"],
+    is_overrun: true,
+  }
+}
+
+fn reserve(edit collection: Collection, object: Str, entry: Entry) -> Answer {
+  name = title(object, entry)
+  collection.reserve(object, entry) catch Refusal(refusal) {
+    reason = describe(refusal.worst, "would have")
+    return Answer { lines: ["REFUSED {name}: {reason}"], is_overrun: true }
+  }
+
+  Answer { lines: ["reserved {name}"] }
+}
+
+// Lists an object's displays and loans by their first day.
+fn list(collection: Collection, object: Str) -> Answer {
+  entries = collection.budget(object).entries.sorted_by(entry => entry.lighting.period.first)
+  if entries.is_empty() {
+    return Answer { lines: ["{object} has no displays or loans"] }
+  }
+
+  lines = entries.map(entry => {
+    lux = entry.lighting.lux.text().without_trailing_zeros()
+    hours = entry.lighting.hours.text().without_trailing_zeros()
+    "{title(object, entry)} {entry.lighting.period} {lux} lux {hours} hours"
+  })
+
+  Answer { lines }
+}
+
+fn title(object: Str, entry: Entry) -> Text { "{object} {entry.kind.name} {entry.label}" }
+
+fn describe(worst: Overrun, verb: Str) -> Text {
+  "{worst.window.period()} {verb} {worst.window.exposure} lux-hours, {worst.excess} too many"
+}
