@@ -1,0 +1,52 @@
+#!/bin/sh
+# Runs the built program, $PROGRAM, on the widest request that it allows, and on large files.
+set -eu
+
+# Runs the file `in`, and checks the exit code and the last line of the output.
+expect_ending() {
+  code=0
+  "$PROGRAM" in > out || code=$?
+  if [ "$code" != "$1" ] || [ "$(tail -n 1 out)" != "$2" ]; then
+    echo "expected exit code $1 and '$2', but got $code and '$(tail -n 1 out)'"
+    exit 1
+  fi
+}
+
+# The longest window, the longest loan and the brightest light. The total is
+# 92,233,720,368,547,758.07 lux times 24 hours times 3,652,425 days.
+cat > in <<'END'
+today 0000-01-01
+object quilt 1 lux-hours per 3652425 days
+reserve quilt loan all 0000-01-01 to 9999-12-31 92233720368547758.07 lux 24 hours
+END
+expect_ending 1 "line 3: REFUSED quilt loan all: 0000-01-01 to 9999-12-31 would have\
+ 8,085,041,906,810,233,086,451,674 lux-hours, 8,085,041,906,810,233,086,451,673 too many"
+
+# 10,000 objects with ten loans each, of which the last is refused.
+awk 'BEGIN {
+  print "today 2027-01-06"
+  for (object = 1; object <= 10000; object++) {
+    print "object o" object " 36000 lux-hours per 3650 days"
+    for (year = 2028; year <= 2037; year++) {
+      print "reserve o" object " loan " year " " year "-03-01 to " year "-03-10 50 lux 8 hours"
+    }
+  }
+}' > in
+expect_ending 1 "line 110001: REFUSED o10000 loan 2037: 2027-03-14 to 2037-03-10 would have\
+ 40,000 lux-hours, 4,000 too many"
+[ "$(grep -c REFUSED out)" = 10000 ]
+
+# One object with 8,400 one-day records, which use up its allowance exactly.
+awk 'BEGIN {
+  print "today 2027-01-06"
+  print "object quilt 3360000 lux-hours per 36500 days"
+  for (year = 2002; year <= 2026; year++) for (month = 1; month <= 12; month++) {
+    for (day = 1; day <= 28; day++) {
+      date = sprintf("%d-%02d-%02d", year, month, day)
+      print "record quilt display " date " " date " to " date " 50 lux 8 hours"
+    }
+  }
+  print "reserve quilt display more 2027-01-06 to 2027-01-06 1 lux 1 hour"
+}' > in
+expect_ending 1 "line 8403: REFUSED quilt display more: 1927-02-01 to 2027-01-06 would have\
+ 3,360,001 lux-hours, 1 too many"
