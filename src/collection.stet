@@ -16,6 +16,13 @@ pub table CollectionMistake | message: Str {
 pub type Collection { pub readonly today: Date, pub readonly budgets: Map<Text, Budget> }
   claim every method { @today.day_number() >= (old @today).day_number() }
 
+  // No object is ever dropped, or given another allowance.
+  claim every method {
+    every name, before in old @budgets {
+      @budgets.get(name) is some(after) and after.allowance == before.allowance
+    }
+  }
+
 pub fn Collection.new(today: Date) -> Collection { Collection { today, budgets: Map() } }
 
 pub fn Collection.advance_to(edit self, today: Date) {
@@ -99,7 +106,13 @@ pub fn Collection.cancel(edit self, object: Str, label: Str) -> Period {
   claim if fails { identical(self, old self) }
   claim @keeps_others(old self, object)
 
-  // The harm: light that has fallen is forgotten.
+  // The harms: another booking is lost, or light that has fallen is forgotten.
+  claim if succeeds {
+    every entry in (old @budgets)[object].entries {
+      entry.label == label or @budgets[object].entries.has(entry)
+    }
+  }
+
   claim if succeeds {
     every day: Int {
       day >= @today.day_number()
