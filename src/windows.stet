@@ -23,7 +23,6 @@ fn daily_light(lightings: [Lighting], from: Int, count: Size) -> List<i128> {
 
   var changes = List.filled(count, i128(0))
   for at, lighting in lightings {
-    invariant changes.size == count
     invariant every i in 0..count {
       changes[i]
         == light_on(lightings[..at], from + i)
@@ -38,7 +37,7 @@ fn daily_light(lightings: [Lighting], from: Int, count: Size) -> List<i128> {
   }
 
   for day in 1..count {
-    invariant changes.size == count
+    // The days before `day` now hold their light, and the rest still hold the change in it.
     invariant every i in 0..min(day, count) { changes[i] == light_on(lightings, from + i) }
     invariant every i in day..count {
       changes[i] == light_on(lightings, from + i) - light_on(lightings, from + i - 1)
