@@ -22,3 +22,16 @@
 5. A refusal names the worst window that the booking touches, and its exact excess.
 6. Light that has already fallen on my object is never forgotten.
 7. Canceling frees that booking's remaining light, and touches no other booking or object.
+
+## Other rules
+- Loans and displays count alike. The word only tells staff which is which.
+- An object's allowance can't be changed, and a record can't be withdrawn. To correct one, edit its
+  line in the file, which decides every later line afresh.
+- A refused booking doesn't take its label, so it can be tried again, and canceling it is a mistake.
+  Canceling before the first day frees the label. Canceling later keeps it, for the days shown.
+- Names and labels are compared exactly, so `Quilt` and `quilt` are two objects.
+- A window is from 1 to 3,652,425 days, which is the calendar from year 0 to year 9999. One that
+  runs off the calendar is named by its days on it.
+- A number with too many decimal places is rejected, and never rounded.
+- `day` and `hour` may be written for `days` and `hours`.
+- A control character in a name or a label is printed as U+FFFD.
