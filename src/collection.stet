@@ -27,6 +27,7 @@ pub fn Collection.new(today: Date) -> Collection { Collection { today, budgets: 
 
 pub fn Collection.advance_to(edit self, today: Date) {
   claim identical(@budgets, old @budgets)
+  claim @today == if succeeds { today } else { old @today }
 
   if today.day_number() < @today.day_number() { fail CollectionMistake.today_goes_back }
   @today = today
