@@ -9,6 +9,10 @@
 - **Is today past or future?** Future: it's the first day whose lights haven't been on yet. It can be
   reserved or canceled, and can't be recorded. Someone who cancels after closing time should move
   today on first.
+- **Does a lone Budget remember the date of a request that failed?** Yes. It rejects any `today`
+  before the latest that it has been given, so a cancel that came too late can't be tried again with
+  an earlier date. The cost is that a `today` mistyped as too late can't be taken back, just as in a
+  Collection.
 - **May two displays of one object share a day?** Yes, as with a gallery by day and a reception that
   evening. Their light adds up. Nothing checks that the object can be in both places.
 - **Which window is the worst if several tie?** The earliest.

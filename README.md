@@ -81,6 +81,9 @@ A Collection also has `record`, `cancel` and `advance_to`. To try other dates or
 booking them, call `museum.budget("quilt").overrun_with(lighting)`. A request that makes no sense,
 such as one for an unknown object, fails with a `Mistake` or a `CollectionMistake`.
 
+A lone Budget takes `today` with each request. It remembers the latest, even from a request that
+failed, and rejects an earlier one with `Mistake.today_goes_back`.
+
 A request takes time in proportion to its length, the window's length and the object's number of
 entries. A million bookings with ten-year windows took 17 seconds, and a century of one-day records
 for one object took 13.
@@ -94,7 +97,8 @@ Of the library, for every call that returns:
   over its own days, from past and promised displays alike.
 - After a reservation, every window is within the allowance or has gained no light.
 - A refusal names the worst window that the booking touches, and its exact excess.
-- A refusal or a mistake changes nothing, and a request for one object changes no other.
+- A refusal or a mistake changes no entry or allowance, and a request for one object changes no
+  other.
 - A record is only accepted for days before today, and leaves the object's other entries alone.
 - Canceling keeps every other entry, and the light on every day before today. A Collection's today
   never moves backward.

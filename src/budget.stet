@@ -1,7 +1,8 @@
 // One object's light budget: its allowance, and every display that has lit it or will.
 //
-// `today` is always the first day whose lights haven't been on yet.
-import time { Date }
+// `today` is always the first day whose lights haven't been on yet. A budget remembers the
+// latest that it was given, so a day that has been lit can never be canceled by backdating.
+import time { Date, DayNumber }
 import ./light { Allowance, Exposure, Lighting, Period, light_from, light_in, light_on, touches }
 import ./windows { Window, is_worst, worst_window }
 
@@ -13,19 +14,24 @@ pub data Entry { label: Text, kind: Kind, lighting: Lighting }
 // A window that's over the allowance, and by how much.
 pub data Overrun { window: Window, excess: Exposure }
 
-// A request that makes no sense, whatever the light. It changes nothing.
+// A request that makes no sense, whatever the light. It changes no entry.
 pub table Mistake | message: Str {
   label_taken     | "the object already has a display or loan with that label"
   starts_in_past  | "a reservation can't begin before today"
   not_over_yet    | "a past display has to end before today"
   unknown_label   | "the object has no display or loan with that label"
   already_over    | "that display or loan has ended, so it can't be canceled"
+  today_goes_back | "today can't move backward"
 }
 
-// A reservation that would go over the allowance. It changes nothing.
+// A reservation that would go over the allowance. It changes no entry.
 pub data Refusal { worst: Overrun }
 
-pub type Budget { pub readonly allowance: Allowance, pub readonly entries: List<Entry> }
+pub type Budget {
+  pub readonly allowance: Allowance,
+  pub readonly entries: List<Entry>,
+  pub readonly first_unlit: DayNumber,  // The latest `today` of any request.
+}
   // No two entries have the same label.
   claim every i in 0..@entries.size {
     every j in 0..i { @entries[i].label != @entries[j].label }
@@ -33,8 +39,21 @@ pub type Budget { pub readonly allowance: Allowance, pub readonly entries: List<
 
 pub fn Budget.new(allowance: Allowance) -> Budget {
   claim result.allowance == allowance and result.entries.is_empty()
+  claim every day: DayNumber { result.first_unlit <= day }
 
-  Budget { allowance, entries: [] }
+  Budget { allowance, entries: [], first_unlit: light.first_calendar_day }
+}
+
+// Every request begins here. The date is kept even if the request then fails, or someone who was
+// told that a display has ended could try again with an earlier one.
+fn Budget.advance_to(edit self, today: Date) {
+  if today.day_number() < @first_unlit { fail Mistake.today_goes_back }
+  @first_unlit = today.day_number()
+}
+
+// Whether nothing has changed since `before`, except that time may have passed.
+pub spec fn Budget.is_unchanged_from(self, before: Budget) -> Bool {
+  identical(self, Budget { ..before, first_unlit: @first_unlit })
 }
 
 pub fn Budget.lightings(self) -> List<Lighting> { @entries.map(entry => entry.lighting) }
@@ -89,12 +108,15 @@ pub fn Budget.overrun_with(self, lighting: Lighting) -> Overrun? {
 // the allowance, and the worst window is returned. That may hold reservations, which stay.
 pub fn Budget.record(edit self, entry: Entry, today: Date) -> Overrun? {
   spec period = entry.lighting.period
-  claim succeeds == (period.last < today.day_number() and not (old self).has_label(entry.label))
+  spec now = today.day_number()
+  claim @first_unlit == max(old @first_unlit, now)
+  claim succeeds
+    == (now >= old @first_unlit and period.last < now and not (old self).has_label(entry.label))
   claim if succeeds {
     @entries == old @entries + [entry] and @allowance == old @allowance
   }
 
-  claim if fails { identical(self, old self) }
+  claim if fails { @is_unchanged_from(old self) }
   claim if succeeds {
     match result {
       none => fits(@lightings(), period, @allowance)
@@ -102,8 +124,10 @@ pub fn Budget.record(edit self, entry: Entry, today: Date) -> Overrun? {
     }
   }
 
+  @advance_to(today)
+
   // Without this test, a future display could get in unchecked.
-  if entry.lighting.period.last >= today.day_number() { fail Mistake.not_over_yet }
+  if entry.lighting.period.last >= @first_unlit { fail Mistake.not_over_yet }
   if @find(entry.label) is not none { fail Mistake.label_taken }
   overrun = @overrun_with(entry.lighting)
   @entries.push(entry)
@@ -114,13 +138,16 @@ pub fn Budget.record(edit self, entry: Entry, today: Date) -> Overrun? {
 pub fn Budget.reserve(edit self, entry: Entry, today: Date) {
   spec period = entry.lighting.period
   spec together = (old self).lightings() + [entry.lighting]
-  spec is_sensible = period.first >= today.day_number() and not (old self).has_label(entry.label)
+  spec now = today.day_number()
+  spec is_sensible =
+    old @first_unlit <= now <= period.first and not (old self).has_label(entry.label)
+  claim @first_unlit == max(old @first_unlit, now)
   claim succeeds == (is_sensible and fits(together, period, old @allowance))
   claim if succeeds {
     @entries == old @entries + [entry] and @allowance == old @allowance
   }
 
-  claim if fails { identical(self, old self) }
+  claim if fails { @is_unchanged_from(old self) }
   claim (fails Mistake(_)) == not is_sensible
   claim if fails Refusal(refusal) {
     is_worst_overrun(refusal.worst, together, period, @allowance)
@@ -131,7 +158,8 @@ pub fn Budget.reserve(edit self, entry: Entry, today: Date) {
     @light_at(start) <= @allowance.lux_hours.units or @light_at(start) == (old self).light_at(start)
   }
 
-  if entry.lighting.period.first < today.day_number() { fail Mistake.starts_in_past }
+  @advance_to(today)
+  if entry.lighting.period.first < @first_unlit { fail Mistake.starts_in_past }
   if @find(entry.label) is not none { fail Mistake.label_taken }
   if @overrun_with(entry.lighting) is some(worst) { fail Refusal { worst } }
   @entries.push(entry)
@@ -141,9 +169,11 @@ pub fn Budget.reserve(edit self, entry: Entry, today: Date) {
 // earlier days stay, as a past display with the same label.
 pub fn Budget.cancel(edit self, label: Str, today: Date) -> Period {
   spec now = today.day_number()
+  claim @first_unlit == max(old @first_unlit, now)
   claim succeeds
-    == any entry in old @entries { entry.label == label and entry.lighting.period.last >= now }
-  claim if fails { identical(self, old self) }
+    == (now >= old @first_unlit
+      and any entry in old @entries { entry.label == label and entry.lighting.period.last >= now })
+  claim if fails { @is_unchanged_from(old self) }
   claim @allowance == old @allowance
 
   // Each day from today loses just that reservation's light.
@@ -164,23 +194,23 @@ pub fn Budget.cancel(edit self, label: Str, today: Date) -> Period {
 
   // The harms: light that has fallen is forgotten, or another booking is lost.
   claim every day: Int {
-    if day < now {
+    if day < @first_unlit {
       light_on(@lightings(), day) == light_on((old self).lightings(), day)
     }
   }
 
   claim every entry in old @entries { entry.label == label or @entries.has(entry) }
 
+  @advance_to(today)
   at = @find(label) else fail Mistake.unknown_label
   period = @entries[at].lighting.period
-  first_unlit = today.day_number()
-  if period.last < first_unlit { fail Mistake.already_over }
+  if period.last < @first_unlit { fail Mistake.already_over }
 
-  if period.first >= first_unlit {
+  if period.first >= @first_unlit {
     _ = @entries.remove(at)
     return period
   }
 
-  @entries[at].lighting.period = Period { first: period.first, last: first_unlit - 1 }
-  Period { first: first_unlit, last: period.last }
+  @entries[at].lighting.period = Period { first: period.first, last: @first_unlit - 1 }
+  Period { first: @first_unlit, last: period.last }
 }

@@ -9,9 +9,9 @@ fn budget_of(lux_hours: LuxHours, window_days: WindowDays) -> Budget {
 
 fn Overrun.summary(self) -> Text { "{@window.period()} over by {@excess}" }
 
-// Reserves a display on New Year's Day, and says how that went.
-fn Budget.book(edit self, label: Str, lighting: Lighting) -> Text {
-  @reserve(Entry { label, kind: :display, lighting }, new_year) catch e {
+// Reserves a display, and says how that went.
+fn Budget.book(edit self, label: Str, lighting: Lighting, today: Date = new_year) -> Text {
+  @reserve(Entry { label, kind: :display, lighting }, today) catch e {
     return match e {
       Refusal(refusal) => refusal.worst.summary()
       Mistake(mistake) => mistake.name
@@ -114,7 +114,8 @@ test "canceling frees a reservation's light and its label" {
   expect budget.book("spring", april) == "reserved"
   expect budget.cancel("spring", date("2027-04-01")) == april.period
   expect budget.entries.is_empty()
-  expect budget.book("spring", lit("2027-05-01", "2027-05-30", 50, 8)) == "reserved"
+  may = lit("2027-05-01", "2027-05-30", 50, 8)
+  expect budget.book("spring", may, date("2027-04-01")) == "reserved"
 }
 
 test "canceling a display that has begun keeps the days that were lit" {
@@ -124,4 +125,38 @@ test "canceling a display that has begun keeps the days that were lit" {
   expect budget.lightings() == [lit("2027-04-01", "2027-04-29", 50, 8)]
   expect budget.cancel("spring", date("2027-04-30")) fails :already_over
   expect budget.cancel("summer", date("2027-04-30")) fails :unknown_label
+}
+
+test "a record can't be canceled by backdating" {
+  var budget = budget_of(30_000, 365)
+  spring = past("spring", lit("2027-03-01", "2027-04-30", 50, 8))
+  expect budget.record(spring, date("2028-01-01")) is none
+  expect budget.cancel("spring", date("2027-03-01")) fails Mistake.today_goes_back
+  expect budget.entries == [spring]
+}
+
+test "a request that fails still tells the budget which days have been lit" {
+  var budget = budget_of(12_000, 365)
+  april = lit("2027-04-01", "2027-04-30", 50, 8)
+  expect budget.book("spring", april) == "reserved"
+
+  may_day = date("2027-05-01")
+  june = Entry { label: "summer", kind: :loan, lighting: lit("2027-06-01", "2027-06-30", 50, 8) }
+  match each("cancel", "reserve", "record") {
+    "cancel" => expect budget.cancel("spring", may_day) fails :already_over
+    "reserve" => expect budget.reserve(june, may_day) fails Refusal { .. }
+    else => expect budget.record(june, may_day) fails :not_over_yet
+  }
+
+  expect budget.cancel("spring", date("2027-04-30")) fails Mistake.today_goes_back
+  expect budget.lightings() == [april]
+}
+
+test "no request may have an earlier today than the one before it" {
+  var budget = budget_of(12_000, 365)
+  autumn = past("autumn", lit("2026-10-01", "2026-10-02", 50, 8))
+  expect budget.record(autumn, date("2027-01-02")) is none
+  expect budget.book("spring", lit("2027-04-01", "2027-04-02", 50, 8)) == "today_goes_back"
+  expect budget.record(Entry { ..autumn, label: "again" }, new_year) fails Mistake.today_goes_back
+  expect budget.entries == [autumn]
 }

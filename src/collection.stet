@@ -14,6 +14,9 @@ pub table CollectionMistake | message: Str {
 
 // `today` is the first day whose lights haven't been on yet.
 pub type Collection { pub readonly today: Date, pub readonly budgets: Map<Text, Budget> }
+  // A budget only hears the date with a request, so it may be behind, but it's never ahead.
+  claim every _, each in @budgets { each.first_unlit <= @today.day_number() }
+
   claim every method { @today.day_number() >= (old @today).day_number() }
 
   // No object is ever dropped, or given another allowance.
@@ -40,6 +43,14 @@ spec fn Collection.keeps_others(self, before: Collection, object: Str) -> Bool {
   }
 }
 
+// Whether nothing has changed since `before`, except that `object` may have heard today's date.
+spec fn Collection.is_unchanged_from(self, before: Collection, object: Str) -> Bool {
+  @today == before.today and @keeps_others(before, object) and match before.budgets.get(object) {
+    none => not @budgets.has(object)
+    some(was) => @budgets.get(object) is some(now) and now.is_unchanged_from(was)
+  }
+}
+
 pub fn Collection.add_object(edit self, object: Str, allowance: Allowance) {
   claim succeeds == not (old @budgets).has(object)
   claim if succeeds { @budgets.get(object) == Budget.new(allowance) }
@@ -61,7 +72,7 @@ pub fn Collection.record(edit self, object: Str, entry: Entry) -> Overrun? {
   }
 
   claim if succeeds { entry.lighting.period.last < @today.day_number() }
-  claim if fails { identical(self, old self) }
+  claim if fails { @is_unchanged_from(old self, object) }
   claim @keeps_others(old self, object)
 
   edit budget = @budgets.get(object) else fail CollectionMistake.unknown_object
@@ -80,7 +91,7 @@ pub fn Collection.reserve(edit self, object: Str, entry: Entry) {
     @budgets[object].entries == (old @budgets)[object].entries + [entry]
   }
 
-  claim if fails { identical(self, old self) }
+  claim if fails { @is_unchanged_from(old self, object) }
   claim if fails Refusal(refusal) {
     before = @budgets[object]
     is_worst_overrun(refusal.worst, before.lightings() + [entry.lighting], period, before.allowance)
@@ -104,7 +115,7 @@ pub fn Collection.reserve(edit self, object: Str, entry: Entry) {
 
 // Cancels a reservation from today on, and returns the days that this frees.
 pub fn Collection.cancel(edit self, object: Str, label: Str) -> Period {
-  claim if fails { identical(self, old self) }
+  claim if fails { @is_unchanged_from(old self, object) }
   claim @keeps_others(old self, object)
 
   // The harms: another booking is lost, or light that has fallen is forgotten.

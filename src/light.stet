@@ -16,6 +16,9 @@ pub fn read_lux(text: Str) -> Lux? { Lux.of(try AnyLux.read(text)) }
 pub fn read_hours(text: Str) -> DailyHours? { DailyHours.of(try AnyHours.read(text)) }
 pub fn read_lux_hours(text: Str) -> LuxHours? { LuxHours.of(try AnyLuxHours.read(text)) }
 
+pub const first_calendar_day = -719_528
+pub const last_calendar_day = 2_932_896
+
 // The longest window is the whole calendar, from year 0 to year 9999.
 pub type WindowDays = Int where 1 <= it <= 3_652_425
 

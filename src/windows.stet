@@ -4,14 +4,11 @@ import ./light { Exposure, Lighting, Period, WindowDays, light_from, light_in, l
 // The `days` consecutive days that begin on day `start`, and the light in them.
 pub data Window { start: Int, days: WindowDays, exposure: Exposure }
 
-const first_calendar_day = -719_528
-const last_calendar_day = 2_932_896
-
 // Returns the window's dates. One that runs off the calendar is cut there, where nothing is lit.
 pub fn Window.period(self) -> Period {
   Period {
-    first: max(@start, first_calendar_day),
-    last: min(@start + @days - 1, last_calendar_day),
+    first: max(@start, light.first_calendar_day),
+    last: min(@start + @days - 1, light.last_calendar_day),
   }
 }
 
