@@ -37,6 +37,13 @@ pub type Budget {
     every j in 0..i { @entries[i].label != @entries[j].label }
   }
 
+  // These bind any method that's added later, too.
+  claim every method {
+    @allowance == old @allowance and @first_unlit >= old @first_unlit
+  }
+  claim every method { @remembers(old self, @first_unlit) }
+  claim every method { @books_safely(old self, @first_unlit) }
+
 pub fn Budget.new(allowance: Allowance) -> Budget {
   claim result.allowance == allowance and result.entries.is_empty()
   claim every day: DayNumber { result.first_unlit <= day }
@@ -67,6 +74,27 @@ pub spec fn Budget.has_label(self, label: Str) -> Bool {
 // The light in the object's window that begins on day `start`.
 pub spec fn Budget.light_at(self, start: Int) -> Int {
   light_in(@lightings(), start, @allowance.window_days)
+}
+
+// Whether each day before day `now` still has all the light that it had in `before`.
+pub spec fn Budget.remembers(self, before: Budget, now: Int) -> Bool {
+  every day: Int {
+    if day < now {
+      light_on(@lightings(), day) >= light_on(before.lightings(), day)
+    }
+  }
+}
+
+// Whether each day from day `now` on that has gained light since `before` is only in windows that
+// are within the allowance.
+pub spec fn Budget.books_safely(self, before: Budget, now: Int) -> Bool {
+  every day: Int {
+    if day >= now and light_on(@lightings(), day) > light_on(before.lightings(), day) {
+      every start in day - @allowance.window_days + 1..day + 1 {
+        @light_at(start) <= @allowance.lux_hours.units
+      }
+    }
+  }
 }
 
 // Whether every window that touches `period` is within the allowance.

@@ -26,6 +26,15 @@ pub type Collection { pub readonly today: Date, pub readonly budgets: Map<Text, 
     }
   }
 
+  // No method forgets light that has fallen, or promises light that takes a window over.
+  claim every method {
+    every name, before in old @budgets {
+      @budgets.get(name) is some(after)
+        and after.remembers(before, @today.day_number())
+        and after.books_safely(before, @today.day_number())
+    }
+  }
+
 pub fn Collection.new(today: Date) -> Collection { Collection { today, budgets: Map() } }
 
 pub fn Collection.advance_to(edit self, today: Date) {
