@@ -102,10 +102,9 @@ Of the library, for every call that returns:
 - A record is only accepted for days before today, and leaves the object's other entries alone.
 - Canceling keeps every other entry, and the light on every day before today. A Collection's today
   never moves backward.
-- In a Budget, canceling frees exactly that reservation's light from today on, and a record returns
+- Canceling frees exactly that reservation's light from today on, and a record returns
   its worst window exactly when that's over the allowance.
 
-Only tested: that a Collection passes on those last two answers, reading the file, turning windows
-and amounts into dates and text, and the exit codes. The tests also compare the library with a
+Only tested: reading the file, turning windows and amounts into dates and text, and the exit codes. The tests also compare the library with a
 day-by-day model on generated histories. Overflow and indexes that the compiler can't rule out are
 checked at run time.

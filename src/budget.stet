@@ -118,6 +118,14 @@ pub spec fn is_worst_overrun(
     and overrun.excess.units > 0
 }
 
+// Whether `answer` is the worst window that touches `period`, or none if they all fit.
+pub spec fn Budget.is_verdict(self, answer: Overrun?, period: Period) -> Bool {
+  match answer {
+    none => fits(@lightings(), period, @allowance)
+    some(overrun) => is_worst_overrun(overrun, @lightings(), period, @allowance)
+  }
+}
+
 // Returns the worst window that `lighting` would touch if it were added, or none if they'd all be
 // within the allowance. Use it to try shorter dates or dimmer lights.
 pub fn Budget.overrun_with(self, lighting: Lighting) -> Overrun? {
@@ -145,12 +153,7 @@ pub fn Budget.record(edit self, entry: Entry, today: Date) -> Overrun? {
   }
 
   claim if fails { @is_unchanged_from(old self) }
-  claim if succeeds {
-    match result {
-      none => fits(@lightings(), period, @allowance)
-      some(overrun) => is_worst_overrun(overrun, @lightings(), period, @allowance)
-    }
-  }
+  claim if succeeds { @is_verdict(result, period) }
 
   @advance_to(today)
 
@@ -193,32 +196,39 @@ pub fn Budget.reserve(edit self, entry: Entry, today: Date) {
   @entries.push(entry)
 }
 
+// Whether the entry with this label has any days left, from day `now` on.
+pub spec fn Budget.can_cancel(self, label: Str, now: Int) -> Bool {
+  any entry in @entries { entry.label == label and entry.lighting.period.last >= now }
+}
+
+// Whether `freed` is the days from day `now` on of the entry that had this label in `before`, and
+// each day from then has lost just that entry's light. Its label stays only if it had begun.
+pub spec fn Budget.has_freed(self, before: Budget, label: Str, now: Int, freed: Period) -> Bool {
+  every entry in before.entries {
+    if entry.label == label {
+      freed.first == max(entry.lighting.period.first, now)
+        and freed.last == entry.lighting.period.last
+        and @has_label(label) == (entry.lighting.period.first < now)
+        and every day: Int {
+          if day >= now {
+            light_on(@lightings(), day)
+              == light_on(before.lightings(), day) - light_from(entry.lighting, day)
+          }
+        }
+    }
+  }
+}
+
 // Cancels a reservation from today on, and returns the days that this frees. If it has begun, its
 // earlier days stay, as a past display with the same label.
 pub fn Budget.cancel(edit self, label: Str, today: Date) -> Period {
   spec now = today.day_number()
   claim @first_unlit == max(old @first_unlit, now)
-  claim succeeds
-    == (now >= old @first_unlit
-      and any entry in old @entries { entry.label == label and entry.lighting.period.last >= now })
+  claim succeeds == (now >= old @first_unlit and (old self).can_cancel(label, now))
   claim if fails { @is_unchanged_from(old self) }
   claim @allowance == old @allowance
 
-  // Each day from today loses just that reservation's light.
-  claim if succeeds {
-    every entry in old @entries {
-      if entry.label == label {
-        result.first == max(entry.lighting.period.first, now)
-          and result.last == entry.lighting.period.last
-          and every day: Int {
-            if day >= now {
-              light_on(@lightings(), day)
-                == light_on((old self).lightings(), day) - light_from(entry.lighting, day)
-            }
-          }
-      }
-    }
-  }
+  claim if succeeds { @has_freed(old self, label, now, result) }
 
   // The harms: light that has fallen is forgotten, or another booking is lost.
   claim every day: Int {

@@ -18,6 +18,7 @@ pub type Collection { pub readonly today: Date, pub readonly budgets: Map<Text, 
   claim every _, each in @budgets { each.first_unlit <= @today.day_number() }
 
   claim every method { @today.day_number() >= (old @today).day_number() }
+  claim every method except [advance_to] { @today == old @today }
 
   // No object is ever dropped, or given another allowance.
   claim every method {
@@ -35,9 +36,14 @@ pub type Collection { pub readonly today: Date, pub readonly budgets: Map<Text, 
     }
   }
 
-pub fn Collection.new(today: Date) -> Collection { Collection { today, budgets: Map() } }
+pub fn Collection.new(today: Date) -> Collection {
+  claim result.today == today and result.budgets.is_empty()
+
+  Collection { today, budgets: Map() }
+}
 
 pub fn Collection.advance_to(edit self, today: Date) {
+  claim succeeds == (today.day_number() >= (old @today).day_number())
   claim identical(@budgets, old @budgets)
   claim @today == if succeeds { today } else { old @today }
 
@@ -71,16 +77,24 @@ pub fn Collection.add_object(edit self, object: Str, allowance: Allowance) {
 }
 
 pub fn Collection.budget(self, object: Str) -> read Budget {
+  claim succeeds == @budgets.has(object)
+  claim if succeeds { result == @budgets[object] }
+
   @budgets.get(object) else fail CollectionMistake.unknown_object
 }
 
 // Records a past display or loan, and returns the worst window if it's over the allowance.
 pub fn Collection.record(edit self, object: Str, entry: Entry) -> Overrun? {
+  spec period = entry.lighting.period
+  claim succeeds
+    == ((old @budgets).get(object) is some(before)
+      and period.last < @today.day_number()
+      and not before.has_label(entry.label))
   claim if succeeds {
     @budgets[object].entries == (old @budgets)[object].entries + [entry]
   }
 
-  claim if succeeds { entry.lighting.period.last < @today.day_number() }
+  claim if succeeds { @budgets[object].is_verdict(result, period) }
   claim if fails { @is_unchanged_from(old self, object) }
   claim @keeps_others(old self, object)
 
@@ -91,11 +105,16 @@ pub fn Collection.record(edit self, object: Str, entry: Entry) -> Overrun? {
 // Books a future display or loan, or fails with a Refusal if it would go over the allowance.
 pub fn Collection.reserve(edit self, object: Str, entry: Entry) {
   spec period = entry.lighting.period
+  spec is_sensible = (old @budgets).get(object) is some(known)
+    and period.first >= (old @today).day_number()
+    and not known.has_label(entry.label)
   claim succeeds
-    == ((old @budgets).get(object) is some(before)
-      and period.first >= @today.day_number()
-      and not before.has_label(entry.label)
+    == (is_sensible
+      and (old @budgets).get(object) is some(before)
       and fits(before.lightings() + [entry.lighting], period, before.allowance))
+
+  // A booking that makes sense is accepted or refused, and never put off as a mistake.
+  claim (succeeds or fails Refusal(_)) == is_sensible
   claim if succeeds {
     @budgets[object].entries == (old @budgets)[object].entries + [entry]
   }
@@ -124,6 +143,12 @@ pub fn Collection.reserve(edit self, object: Str, entry: Entry) {
 
 // Cancels a reservation from today on, and returns the days that this frees.
 pub fn Collection.cancel(edit self, object: Str, label: Str) -> Period {
+  spec now = (old @today).day_number()
+  claim succeeds == ((old @budgets).get(object) is some(before) and before.can_cancel(label, now))
+  claim if succeeds {
+    @budgets[object].has_freed((old @budgets)[object], label, now, result)
+  }
+
   claim if fails { @is_unchanged_from(old self, object) }
   claim @keeps_others(old self, object)
 
@@ -136,7 +161,7 @@ pub fn Collection.cancel(edit self, object: Str, label: Str) -> Period {
 
   claim if succeeds {
     every day: Int {
-      day >= @today.day_number()
+      day >= now
         or light_on(@budgets[object].lightings(), day)
           == light_on((old @budgets)[object].lightings(), day)
     }
