@@ -41,8 +41,20 @@ pub Exposure is Shown {
 // Consecutive days, including both the first and the last.
 pub data Period { first: DayNumber, last: DayNumber } where first <= last
 
+pub spec fn Period.has(self, date: Date) -> Bool { @first <= date.day_number() <= @last }
+
 // Returns none if `last` is before `first`.
 pub fn Period.between(first: Date, last: Date) -> Period? {
+  claim never panics
+  claim (result is none) == last.is_before(first)
+
+  // It has the days from the one date to the other, and no others.
+  claim if result is some(period) {
+    every date: Date {
+      period.has(date) == (not date.is_before(first) and not date.is_after(last))
+    }
+  }
+
   if last.day_number() < first.day_number() { return none }
   Period { first: first.day_number(), last: last.day_number() }
 }
@@ -51,6 +63,11 @@ pub Period is Shown {
   fn text(self) -> Text {
     "{Date.from_day_number(@first)} to {Date.from_day_number(@last)}"
   }
+}
+
+// A period prints as the dates that it was made from.
+pub proof fn period_prints_its_dates(first: Date, last: Date) {
+  claim if Period.between(first, last) is some(period) { period.text() == "{first} to {last}" }
 }
 
 // When an object is lit, how brightly, and for how long each day.

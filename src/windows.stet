@@ -1,15 +1,47 @@
 // Finds the window with the most light, among all those that touch a period.
+import time { Date }
 import ./light { Exposure, Lighting, Period, WindowDays, light_from, light_in, light_on, touches }
 
-// The `days` consecutive days that begin on day `start`, and the light in them.
+// The `days` consecutive days that begin on day `start`, and the light in them. At least one of
+// them is on the calendar.
 pub data Window { start: Int, days: WindowDays, exposure: Exposure }
+  where light.first_calendar_day - days < start <= light.last_calendar_day
 
 // Returns the window's dates. One that runs off the calendar is cut there, where nothing is lit.
 pub fn Window.period(self) -> Period {
+  claim never panics
+  claim every date: Date {
+    result.has(date) == (@start <= date.day_number() < @start + @days)
+  }
+
   Period {
     first: max(@start, light.first_calendar_day),
     last: min(@start + @days - 1, light.last_calendar_day),
   }
+}
+
+// The harm: staff add up the light between the dates that they were given, and get another total.
+pub proof fn dates_hold_the_light(window: Window, lightings: [Lighting]) {
+  spec dates = window.period()
+  claim light_in(lightings, dates.first, dates.last - dates.first + 1)
+    == light_in(lightings, window.start, window.days)
+
+  // The days that are cut off the window are dark.
+  prove every day: Int {
+    light.first_calendar_day <= day <= light.last_calendar_day or light_on(lightings, day) == 0
+  }
+
+  spec after = window.start + window.days
+  prove light_in(lightings, window.start, dates.first - window.start) == 0
+  prove light_in(lightings, dates.last + 1, after - dates.last - 1) == 0
+  window_splits(lightings, window.start, dates.first, after)
+  window_splits(lightings, dates.first, dates.last + 1, after)
+}
+
+proof fn window_splits(lightings: [Lighting], start: Int, middle: Int, end: Int) {
+  require start <= middle <= end
+  claim light_in(lightings, start, end - start)
+    == light_in(lightings, start, middle - start) + light_in(lightings, middle, end - middle)
 }
 
 // Returns the light on each of the `count` days from day `from`. Each lighting is only marked where

@@ -41,4 +41,8 @@ test "a window is cut at the ends of the calendar" {
   last = lit("9999-12-31", "9999-12-31", 1, 1)
   expect worst([first], first, 365) == "0000-01-01 to 0000-01-01: 1"
   expect worst([], last, 2) == "9999-12-30 to 9999-12-31: 0"
+
+  // The worst window is the earliest of its ties, so only a caller's own can run off the far end.
+  beyond = Window { start: last.period.first, days: 365, exposure: Exposure { units: 0 } }
+  expect beyond.period() == last.period
 }
