@@ -63,7 +63,14 @@ pub spec fn Budget.is_unchanged_from(self, before: Budget) -> Bool {
   identical(self, Budget { ..before, first_unlit: @first_unlit })
 }
 
-pub fn Budget.lightings(self) -> List<Lighting> { @entries.map(entry => entry.lighting) }
+// The code and the claims both count light through this, so an entry that it left out would be
+// missed by both. That's why it has a claim of its own.
+pub fn Budget.lightings(self) -> List<Lighting> {
+  claim result.size == @entries.size
+  claim every i, entry in @entries { result[i] == entry.lighting }
+
+  @entries.map(entry => entry.lighting)
+}
 
 fn Budget.find(self, label: Str) -> Int? { @entries.find_where(entry => entry.label == label) }
 

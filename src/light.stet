@@ -11,6 +11,9 @@ pub type Lux = AnyLux where it >= 0
 pub type DailyHours = AnyHours where 0 <= it <= 24
 pub type LuxHours = AnyLuxHours where it >= 0
 
+// The code and the claims both compare lux times hours with an allowance by their bare units.
+claim Lux(1).units * DailyHours(1).units == LuxHours(1).units
+
 // These return none for a number that's out of range, or has too many decimal places.
 pub fn read_lux(text: Str) -> Lux? { Lux.of(try AnyLux.read(text)) }
 pub fn read_hours(text: Str) -> DailyHours? { DailyHours.of(try AnyHours.read(text)) }
