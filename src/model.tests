@@ -1,129 +1,164 @@
-// Compares the library with a slow model that's written from the spec, and calls none of its code.
-// The world is a few weeks long, so that displays and windows often overlap and often tie.
+// A slow model that's written from the spec, and calls none of the program's code. Its world is a
+// few weeks long, so that displays and windows often overlap and often tie.
 import time { Date }
-import ./budget { Entry, Mistake, Overrun, Refusal }
-import ./collection { Collection }
-import ./light { Allowance, DailyHours, Lighting, Lux, LuxHours, Period }
 
 type Small = Int where 0 <= it <= 4
 type Offset = Int where 0 <= it <= 9
-type Label = a | b | c | d | e | f
+type Nudge = Int where -1 <= it <= 1
+pub type Wait = Int where -2 <= it <= 4
+pub type Label = a | b | c | d | e | f
 
-// It begins `offset` days after the day before yesterday, or for a record, that long before today.
-data Request { label: Label, offset: Offset, extra_days: Small, lux: Small, hours: Small }
+// A history begins with the quilt and the drawing, and may add the sampler.
+pub type Object = quilt | drawing | sampler
 
-type Step = record(Request) | reserve(Request) | cancel(Label) | wait(Small)
+// An object's lux and hours are multiples of these hundredths, and its limit is a multiple of their
+// product. So even fractions often land exactly on the limit, or a ten-thousandth away from it.
+table Scale | lux: Int  | hours: Int {
+  whole     | 100       | 100
+  finest    | 1         | 1
+  uneven    | 3755      | 175
+  bright    | 1_000_001 | 600
+}
+
+pub data Rule { scale: Scale, size: Offset, nudge: Nudge, extra_days: Offset }
+
+// The limit is in ten-thousandths of a lux-hour, like every total here.
+pub fn Rule.limit(self) -> Int { max(@size * 4 * @scale.lux * @scale.hours + @nudge, 0) }
+pub fn Rule.window_days(self) -> Int { @extra_days + 1 }
+
+pub table Season | first_today: Date {
+  day_zero       | Date { year: 1970, month: 1, day: 1 }
+  new_year       | Date { year: 2026, month: 12, day: 29 }
+  leap_day       | Date { year: 2028, month: 2, day: 26 }
+}
+
+pub data World { season: Season, quilt: Rule, drawing: Rule }
+
+pub data Request {
+  label: Label,
+  is_loan: Bool,
+  offset: Offset,
+  extra_days: Small,
+  lux: Small,
+  hours: Small,
+}
+
+pub type Action = record(Request) | reserve(Request) | cancel(Label)
+pub type Step = act(Object, Action) | wait(Wait) | add(Object, Rule)
+
+// A request in full. Its lux and hours are in hundredths.
+pub data Booking { label: Label, is_loan: Bool, first: Date, last: Date, lux: Int, hours: Int }
+
+pub type Outcome =
+  | done
+  | over(first: Date, last: Date, total: Int, excess: Int)
+  | freed(first: Date, last: Date)
+  | mistake(Text)
 
 // The model keeps a row for each day on which a display is lit.
-data LitDay { label: Label, day: Int, lux_hours: Int }
+pub data LitDay { object: Object, label: Label, is_loan: Bool, date: Date, lux: Int, hours: Int }
 
-type Model { limit: Int, window_days: Int, today: Int = 0, rows: List<LitDay> = [] }
+pub data Model { today: Date, rules: Map<Object, Rule>, rows: List<LitDay> }
 
-// Adds up every window that touches the days `first..=last`, and describes the first of the worst.
-fn Model.verdict(self, rows: [LitDay], first: Int, last: Int) -> Text {
-  var verdict = "fits", most = @limit
-  for start in first - 20..last + 20 {
-    days = List.filled_by(@window_days, i => start + i)
-    if not days.any(day => first <= day <= last) { continue }
-    total = rows.filter(row => days.has(row.day)).sum(row => row.lux_hours)
+pub fn Model.new(world: World) -> Model {
+  rules = Map.of_pairs([(Object.quilt, world.quilt), (Object.drawing, world.drawing)])
+  Model { today: world.season.first_today, rules, rows: [] }
+}
+
+pub fn days_after(date: Date, days: Int) -> Date {
+  date.plus_days(days) else panic("a history is far from the calendar's ends")
+}
+
+// A reservation begins `offset` days after the day before yesterday, and a record that long before
+// today.
+pub fn Model.booking(self, object: Object, request: Request, is_past: Bool) -> Booking {
+  scale = @rules.get(object)?.scale else Scale.whole
+  first = days_after(@today, if is_past { -request.offset } else { request.offset - 2 })
+  Booking {
+    label: request.label,
+    is_loan: request.is_loan,
+    first,
+    last: days_after(first, request.extra_days),
+    lux: request.lux * scale.lux,
+    hours: request.hours * scale.hours,
+  }
+}
+
+pub fn Booking.rows(self, object: Object) -> List<LitDay> {
+  @first.through(@last).map(date => {
+    LitDay { object, label: @label, is_loan: @is_loan, date, lux: @lux, hours: @hours }
+  })
+}
+
+pub fn Model.rows_of(self, object: Object) -> List<LitDay> {
+  @rows.filter(row => row.object == object)
+}
+
+// Adds up every window that touches the booking, and returns the first of the worst.
+fn verdict(rule: Rule, rows: [LitDay], booking: Booking) -> Outcome {
+  var outcome = Outcome.done, most = rule.limit()
+  for first in days_after(booking.first, -20).through(days_after(booking.last, 20)) {
+    last = days_after(first, rule.window_days() - 1)
+    if not first.through(last).any(date => booking.first <= date <= booking.last) { continue }
+    total = rows.filter(row => first <= row.date <= last).sum(row => row.lux * row.hours)
     if total > most {
       most = total
-      verdict = "{total} from day {start} is {total - @limit} over"
+      outcome = :over(first, last, total, total - rule.limit())
     }
   }
 
-  verdict
+  outcome
 }
 
-fn Model.add(edit self, request: Request, first: Int, is_past: Bool) -> Text {
-  last = first + request.extra_days
-  if is_past and last >= @today or not is_past and first < @today { return "mistake" }
-  if @rows.any(row => row.label == request.label) { return "mistake" }
-
-  var rows = copy @rows
-  for day in first..=last {
-    rows.push(LitDay { label: request.label, day, lux_hours: request.lux * request.hours })
+fn Model.book(edit self, object: Object, request: Request, is_past: Bool) -> Outcome {
+  booking = @booking(object, request, is_past)
+  if is_past and booking.last >= @today {
+    return :mistake("a past display has to end before today")
   }
 
-  verdict = @verdict(rows, first, last)
-  if is_past or verdict == "fits" { @rows = rows }
-  verdict
-}
-
-fn Model.cancel(edit self, label: Label) -> Text {
-  today = @today
-  freed = @rows.count(row => row.label == label and row.day >= today)
-  @rows.retain(row => row.label != label or row.day < today)
-  if freed == 0 { "mistake" } else { "freed {freed}" }
-}
-
-fn entry_for(request: Request, first: Int) -> Entry {
-  period = Period { first, last: first + request.extra_days }
-  lighting = Lighting { period, lux: Lux(request.lux), hours: DailyHours(request.hours) }
-  Entry { label: request.label.name, kind: :display, lighting }
-}
-
-fn describe(overrun: Overrun?) -> Text {
-  some(worst) = overrun else return "fits"
-  "{worst.window.exposure} from day {worst.window.start} is {worst.excess} over"
-}
-
-fn record(edit collection: Collection, entry: Entry) -> Text {
-  describe(collection.record("quilt", entry)) catch Mistake(_) { "mistake" }
-}
-
-fn reserve(edit collection: Collection, entry: Entry) -> Text {
-  {
-    collection.reserve("quilt", entry) catch Refusal(refusal) { return describe(refusal.worst) }
-  } catch Mistake(_) {
-    return "mistake"
+  if not is_past and booking.first < @today {
+    return :mistake("a reservation can't begin before today")
   }
 
-  "fits"
+  if @rows_of(object).any(row => row.label == booking.label) {
+    return :mistake("the object already has a display or loan with that label")
+  }
+
+  outcome = verdict(@rules[object], @rows_of(object) + booking.rows(object), booking)
+  if is_past or outcome is :done { @rows += booking.rows(object) }
+  outcome
 }
 
-fn cancel(edit collection: Collection, label: Label) -> Text {
-  freed = collection.cancel("quilt", label.name) catch Mistake(_) { return "mistake" }
-  "freed {freed.last - freed.first + 1}"
+fn Model.cancel(edit self, object: Object, label: Label) -> Outcome {
+  rows = @rows_of(object).filter(row => row.label == label)
+  if rows.is_empty() {
+    return :mistake("the object has no display or loan with that label")
+  }
+
+  unlit = rows.filter(row => row.date >= @today)
+  if unlit.is_empty() {
+    return :mistake("that display or loan has ended, so it can't be canceled")
+  }
+
+  @rows.retain(row => not unlit.has(row))
+  :freed(unlit[0].date, unlit[unlit.size - 1].date)
 }
 
-fn rows_of(collection: Collection) -> List<LitDay> {
-  var rows = List<LitDay>()
-  for entry in collection.budget("quilt").entries {
-    label = Label.from_name(entry.label) else panic("the test made that label")
-    lux_hours = entry.lighting.lux.to_int(:down) * entry.lighting.hours.to_int(:down)
-    for day in entry.lighting.period.first..=entry.lighting.period.last {
-      rows.push(LitDay { label, day, lux_hours })
+pub fn Model.run(edit self, step: Step) -> Outcome {
+  match step {
+    :act(object, _) if not @rules.has(object) => :mistake("there's no object with that name")
+    :act(object, :record(request)) => @book(object, request, true)
+    :act(object, :reserve(request)) => @book(object, request, false)
+    :act(object, :cancel(label)) => @cancel(object, label)
+    :wait(days) if days < 0 => :mistake("today can't move backward")
+    :wait(days) => {
+      @today = days_after(@today, days)
+      :done
     }
-  }
-
-  rows
-}
-
-test "the library agrees with the model" (limit: Offset, extra_days: Offset, steps: List<Step>) {
-  var model = Model { limit: limit * 4, window_days: extra_days + 1 }
-  var collection = Collection.new(Date.from_day_number(0))
-  allowance = Allowance { lux_hours: LuxHours(model.limit), window_days: model.window_days }
-  collection.add_object("quilt", allowance)
-
-  for step in steps {
-    match step {
-      :record(request) => {
-        first = model.today - request.offset
-        expect record(edit collection, entry_for(request, first)) == model.add(request, first, true)
-      }
-      :reserve(request) => {
-        first = model.today - 2 + request.offset
-        expect reserve(edit collection, entry_for(request, first))
-          == model.add(request, first, false)
-      }
-      :cancel(label) => expect cancel(edit collection, label) == model.cancel(label)
-      :wait(days) => {
-        model.today += days
-        collection.advance_to(Date.from_day_number(model.today))
-      }
+    :add(object, _) if @rules.has(object) => :mistake("there's already an object with that name")
+    :add(object, rule) => {
+      @rules[object] = rule
+      :done
     }
-
-    expect rows_of(collection) == model.rows
   }
 }

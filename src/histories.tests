@@ -1,0 +1,124 @@
+// Compares the library with the model, on generated histories.
+import time { Date }
+import ./budget { Budget, Entry, Mistake, Overrun, Refusal }
+import ./collection { Collection, CollectionMistake }
+import ./light {
+  Allowance, AnyHours, AnyLux, AnyLuxHours, DailyHours, Lighting, Lux, LuxHours, Period,
+}
+import ./model {
+  Action, Booking, Label, LitDay, Model, Object, Outcome, Rule, Step, Wait, World, days_after,
+}
+
+fn allowance_for(rule: Rule) -> Allowance {
+  Allowance {
+    lux_hours: LuxHours(AnyLuxHours.units(rule.limit())),
+    window_days: rule.window_days(),
+  }
+}
+
+fn entry_for(booking: Booking) -> Entry {
+  lighting = Lighting {
+    period: Period.between(booking.first, booking.last) else panic("those dates are in order"),
+    lux: Lux(AnyLux.units(booking.lux)),
+    hours: DailyHours(AnyHours.units(booking.hours)),
+  }
+
+  Entry {
+    label: booking.label.name,
+    kind: if booking.is_loan { :loan } else { :display },
+    lighting,
+  }
+}
+
+fn first_of(period: Period) -> Date { Date.from_day_number(period.first) }
+fn last_of(period: Period) -> Date { Date.from_day_number(period.last) }
+
+fn rows_of(budget: Budget, object: Object) -> List<LitDay> {
+  budget.entries.flat_map(entry => {
+    booking = Booking {
+      label: Label.from_name(entry.label) else panic("the test made that label"),
+      is_loan: entry.kind is :loan,
+      first: first_of(entry.lighting.period),
+      last: last_of(entry.lighting.period),
+      lux: entry.lighting.lux.units,
+      hours: entry.lighting.hours.units,
+    }
+
+    booking.rows(object)
+  })
+}
+
+fn verdict(overrun: Overrun?) -> Outcome {
+  some(worst) = overrun else return :done
+  dates = worst.window.period()
+  :over(first_of(dates), last_of(dates), Int(worst.window.exposure.units), Int(worst.excess.units))
+}
+
+fn freed(period: Period) -> Outcome { :freed(first_of(period), last_of(period)) }
+
+fn outcome_of(call: fn() -> Outcome fails Refusal | Mistake | CollectionMistake) -> Outcome {
+  call() catch e {
+    match e {
+      Refusal(refusal) => verdict(refusal.worst)
+      Mistake(mistake) => :mistake(mistake.message)
+      CollectionMistake(mistake) => :mistake(mistake.message)
+    }
+  }
+}
+
+// `before` is the model before this step, which only supplies the request's dates and amounts.
+fn run_in_collection(edit collection: Collection, step: Step, before: Model) -> Outcome {
+  match step {
+    :act(object, :record(request)) => return verdict(
+      collection.record(object.name, entry_for(before.booking(object, request, true)))
+    )
+    :act(object, :reserve(request)) =>
+      collection.reserve(object.name, entry_for(before.booking(object, request, false)))
+    :act(object, :cancel(label)) => return freed(collection.cancel(object.name, label.name))
+    :wait(days) => collection.advance_to(days_after(before.today, days))
+    :add(object, rule) => collection.add_object(object.name, allowance_for(rule))
+  }
+
+  :done
+}
+
+test "a Collection agrees with the model" (world: World, steps: List<Step>) {
+  var model = Model.new(world), collection = Collection.new(world.season.first_today)
+  for object, rule in model.rules { collection.add_object(object.name, allowance_for(rule)) }
+
+  for step in steps {
+    outcome = outcome_of(() => run_in_collection(edit collection, step, model))
+    expect outcome == model.run(step)
+    expect collection.today == model.today
+    expect collection.budgets.size == model.rules.size
+    for object, _ in model.rules {
+      expect rows_of(collection.budget(object.name), object) == model.rows_of(object)
+    }
+  }
+}
+
+fn run_in_budget(edit budget: Budget, action: Action, today: Date, before: Model) -> Outcome {
+  match action {
+    :record(request) =>
+      verdict(budget.record(entry_for(before.booking(:quilt, request, true)), today))
+    :reserve(request) => {
+      budget.reserve(entry_for(before.booking(:quilt, request, false)), today)
+      :done
+    }
+    :cancel(label) => freed(budget.cancel(label.name, today))
+  }
+}
+
+// Each request has its own today, which may be earlier than the last. The first has no last.
+test "a lone Budget agrees with the model" (world: World, steps: List<(Wait?, Action)>) {
+  var model = Model.new(world), budget = Budget.new(allowance_for(world.quilt))
+  for at, (wait, action) in steps {
+    days = if at == 0 { 0 } else { wait else 0 }
+    today = days_after(model.today, days)
+    var expected = model.run(:wait(days))
+    outcome = outcome_of(() => run_in_budget(edit budget, action, today, model))
+    if expected is :done { expected = model.run(:act(:quilt, action)) }
+    expect outcome == expected
+    expect rows_of(budget, :quilt) == model.rows
+  }
+}
