@@ -1,0 +1,144 @@
+// Writes generated histories as files, runs the real main on them, and compares all that it prints
+// and its exit code with the model's.
+import server/scenarios { CommandResult, run_command }
+import ./main
+import ./model { Booking, LitDay, Model, Object, Outcome, Rule, Step, World, days_after }
+
+// Writes a count of hundredths or ten-thousandths, with no trailing zeros.
+fn decimal(units: Int, places: Size, has_commas: Bool = false) -> Text {
+  whole = units / 10.pow(places)
+  var fraction = (units % 10.pow(places)).zero_pad(places)
+  while fraction.ends_with("0") { fraction.truncate(fraction.size - 1) }
+  digits = if has_commas { whole.with_commas() } else { "{whole}" }
+  if fraction.is_empty() { digits } else { "{digits}.{fraction}" }
+}
+
+fn title(object: Object, booking: Booking) -> Text {
+  "{object.name} {if booking.is_loan { "loan" } else { "display" }} {booking.label.name}"
+}
+
+fn details(object: Object, booking: Booking) -> Text {
+  light = "{decimal(booking.lux, 2)} lux {decimal(booking.hours, 2)} hours"
+  "{title(object, booking)} {booking.first} to {booking.last} {light}"
+}
+
+fn object_line(object: Object, rule: Rule) -> Text {
+  "object {object.name} {decimal(rule.limit(), 4)} lux-hours per {rule.window_days()} days"
+}
+
+fn line_for(step: Step, before: Model) -> Text {
+  match step {
+    :act(object, :record(request)) =>
+      "record {details(object, before.booking(object, request, true))}"
+    :act(object, :reserve(request)) =>
+      "reserve {details(object, before.booking(object, request, false))}"
+    :act(object, :cancel(label)) => "cancel {object.name} {label.name}"
+    :wait(days) => "today {days_after(before.today, days)}"
+    :add(object, rule) => object_line(object, rule)
+  }
+}
+
+fn overrun_text(outcome: Outcome, verb: Str) -> Text? {
+  :over(first, last, total, excess) = outcome else return none
+  "{first} to {last} {verb} {decimal(total, 4, true)} lux-hours, {decimal(excess, 4, true)} too many"
+}
+
+fn answers_for(step: Step, outcome: Outcome, before: Model) -> List<Text> {
+  match step {
+    :act(object, :record(request)) => {
+      name = title(object, before.booking(object, request, true))
+      overrun = overrun_text(outcome, "has") else return ["recorded {name}"]
+      ["recorded {name}, OVER THE ALLOWANCE: {overrun}"]
+    }
+    :act(object, :reserve(request)) => {
+      name = title(object, before.booking(object, request, false))
+      overrun = overrun_text(outcome, "would have") else return ["reserved {name}"]
+      ["REFUSED {name}: {overrun}"]
+    }
+    :act(object, :cancel(label)) if outcome is :freed(first, last) => [
+      "canceled {object.name} {label.name}, which frees {first} to {last}",
+    ]
+    else => []
+  }
+}
+
+// Describes each label's rows, by their first day, and then in the order that they were booked.
+fn listing(object: Object, rows: [LitDay]) -> List<Text> {
+  if rows.is_empty() { return ["{object.name} has no displays or loans"] }
+  firsts =
+    rows.filter(row => not rows.any(other => other.label == row.label and other.date < row.date))
+  firsts.sorted_by(row => row.date).map(row => {
+    last = days_after(row.date, rows.count(other => other.label == row.label) - 1)
+    details(object, Booking {
+      label: row.label,
+      is_loan: row.is_loan,
+      first: row.date,
+      last,
+      lux: row.lux,
+      hours: row.hours,
+    })
+  })
+}
+
+// A file, and what the command should do with it.
+type Script { model: Model, lines: List<Text> = [], expected: CommandResult = CommandResult {} }
+
+fn Script.new(world: World) -> Script {
+  var script = Script { model: Model.new(world) }
+  script.lines = ["# Line numbers count these too.", "", "today {script.model.today}"]
+  script.lines += script.model.rules.map((object, rule) => object_line(object, rule))
+  script
+}
+
+fn Script.write(edit self, line: Str, answers: [Text]) {
+  @lines.push(line)
+  for answer in answers { @expected.stdout.add("line {@lines.size}: {answer}\n") }
+}
+
+// Adds the step's line. If it's a mistake, the line is returned with its message instead.
+fn Script.add(edit self, step: Step) -> (Text, Text)? {
+  before = copy @model
+  outcome = @model.run(step)
+  if outcome is :mistake(message) { return (line_for(step, before), message) }
+  if outcome is :over(_, _, _, _) { @expected.exit_code = 1 }
+  @write(line_for(step, before), answers_for(step, outcome, before))
+  none
+}
+
+fn Script.list_objects(edit self) {
+  for object in @model.rules.keys() {
+    @write("list {object.name}", listing(object, @model.rows_of(object)))
+  }
+}
+
+fn Script.run(self) -> CommandResult { run_command("", input: @lines.join("\n")) }
+
+test "the command's answers and exit code agree with the model" (world: World, steps: List<Step>)
+    with scenarios {
+  // A mistake stops the run, so they're left out, or few histories would get far.
+  var script = Script.new(world)
+  for step in steps { _ = script.add(step) }
+  script.list_objects()
+
+  scenarios.run(main.main, autostart: false, () => { expect script.run() == script.expected })
+}
+
+test "the first mistake is all that the command prints" (
+  world: World,
+  steps: List<Step>,
+  first_kept: u8,
+) with scenarios {
+  // Mistakes are left out before the step `first_kept`, so that one may come late in a history.
+  var script = Script.new(world), stopped: CommandResult? = none
+  for at, step in steps {
+    (line, message) = script.add(step) else continue
+    if at < Int(first_kept) % steps.size { continue }
+    script.write(line, [])
+    stderr = "lightbudget: line {script.lines.size}: {message}\n"
+    if stopped is none { stopped = CommandResult { exit_code: 2, stderr } }
+  }
+
+  scenarios.run(main.main, autostart: false, () => {
+    expect script.run() == (stopped else script.expected)
+  })
+}
