@@ -34,14 +34,6 @@ pub proof fn dates_hold_the_light(window: Window, lightings: [Lighting]) {
   spec after = window.start + window.days
   prove light_in(lightings, window.start, dates.first - window.start) == 0
   prove light_in(lightings, dates.last + 1, after - dates.last - 1) == 0
-  window_splits(lightings, window.start, dates.first, after)
-  window_splits(lightings, dates.first, dates.last + 1, after)
-}
-
-proof fn window_splits(lightings: [Lighting], start: Int, middle: Int, end: Int) {
-  require start <= middle <= end
-  claim light_in(lightings, start, end - start)
-    == light_in(lightings, start, middle - start) + light_in(lightings, middle, end - middle)
 }
 
 // Returns the light on each of the `count` days from day `from`. Each lighting is only marked where
