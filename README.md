@@ -48,7 +48,7 @@ add new ones at the end, after a fresh `today` line, and the earlier answers sta
 
 It exits with 0 if all went well, and with 1 if a booking was refused or a record was over the
 allowance. If the file can't be read or a line makes no sense, it prints only that error and exits
-with 2. It exits with 3 if its output was lost.
+with 2. It exits with 3 if its output was lost, or quietly with 141 if its reader went away.
 
 ## The library
 
@@ -90,21 +90,44 @@ for one object took 13.
 
 ## What's proved
 
-Of the library, for every call that returns:
+These hold for a Collection and for a lone Budget, in every call that returns:
 
 - A reservation for a known object, with a new label and no day before today, is accepted exactly
-  when every window that it touches would be within the allowance. A window's light is the exact sum
-  over its own days, from past and promised displays alike.
+  when every window that it touches would be within the allowance, and is otherwise refused. A
+  window's light is the exact sum over its own days, from past and promised displays alike.
 - After a reservation, every window is within the allowance or has gained no light.
 - A refusal names the worst window that the booking touches, and its exact excess.
+- A record for a known object is accepted exactly when it has a new label and ends before today. It
+  leaves the other entries alone, and returns its worst window exactly when that's over the
+  allowance.
+- A cancel succeeds exactly when the reservation has a day left. It frees just that reservation's
+  light from today on, and returns those days. It keeps every other entry, and the light on every
+  earlier day. The label is freed only if the display hadn't begun.
 - A refusal or a mistake changes no entry or allowance, and a request for one object changes no
   other.
-- A record is only accepted for days before today, and leaves the object's other entries alone.
-- Canceling keeps every other entry, and the light on every day before today. A Collection's today
-  never moves backward.
-- Canceling frees exactly that reservation's light from today on, and a record returns
-  its worst window exactly when that's over the allowance.
+- Today never moves backward. A Collection accepts any date from its today on. A lone Budget fails
+  any request whose today is earlier than one that it was given before, whatever is said above.
+- No method takes light from a day before today, changes an allowance, or adds light from today on
+  to a window that's then over the allowance. A method that's added later has to prove this too.
 
-Only tested: reading the file, turning windows and amounts into dates and text, and the exit codes. The tests also compare the library with a
-day-by-day model on generated histories. Overflow and indexes that the compiler can't rule out are
-checked at run time.
+And of dates:
+
+- `Period.between` gives just the days from the first date to the last, or none exactly when they're
+  in the wrong order. The period prints as those two dates.
+- `Window.period` gives just the window's days that are on the calendar, and they hold all of its
+  light. Neither function can panic.
+
+The proofs stop at the library, which has no clock and so has to trust the `today` that it's given.
+They take the calendar from Stet's standard library.
+
+## What's only tested
+
+- Which mistake a senseless request is given.
+- All of the command: reading the file, passing each line to the library, wording the answers,
+  printing amounts, and the exit codes.
+
+A day-by-day model (src/model.tests) checks a Collection, a lone Budget and the command's whole
+output and exit code, on generated histories. These have up to three objects, fractional amounts,
+dates that go backward, and windows of up to ten days. Longer windows and large files have examples.
+
+Overflow, indexes and types' ranges that the compiler can't rule out are checked at run time.
