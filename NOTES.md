@@ -39,3 +39,5 @@
 - A number with too many decimal places is rejected, and never rounded.
 - `day` and `hour` may be written for `days` and `hours`.
 - A control character in a name or a label is printed as U+FFFD.
+- A Budget that's copied out of a Collection knows the date of that object's last request, which may
+  be earlier than the Collection's today. Nothing that's done to the copy reaches the Collection.
