@@ -90,6 +90,17 @@ test "odd files" with scenarios {
   })
 }
 
+test "a comment can't hide the lines after it" with scenarios {
+  record = "record quilt loan a 2026-12-01 to 2026-12-31 50 lux 8 hours"
+  booking = "reserve quilt loan b 2027-03-01 to 2027-03-31 50 lux 8 hours"
+  complaint = "the line has a line break inside it, so save the file with LF or CR LF line endings"
+  with_tool(() => {
+    expect run_lines(["# Last winter\r{record}", booking]) == rejected("line 3: {complaint}")
+    expect run_command("", input: "# Our budget\n{heading}{season}".replace("\n", "\r"))
+      == rejected("line 1: {complaint}")
+  })
+}
+
 // Changes one byte of a valid file, or cuts the file there.
 test "damaged input doesn't crash or hang the program" (position: u16, new_byte: u8?) {
   var input = concat([heading, season])
