@@ -142,3 +142,48 @@ test "the first mistake is all that the command prints" (
     expect script.run() == (stopped else script.expected)
   })
 }
+
+// Besides LF, these are all the characters at which Unicode says that a new line begins.
+table OddBreak        | mark: Str {
+  vertical_tab        | "\u{b}"
+  form_feed           | "\u{c}"
+  carriage_return     | "\r"
+  next_line           | "\u{85}"
+  line_separator      | "\u{2028}"
+  paragraph_separator | "\u{2029}"
+}
+
+test "no kind of line break joins a request to the line before it" (
+  world: World,
+  steps: List<Step>,
+  position: u8,
+  odd: OddBreak,
+  is_after_comment: Bool,
+) with scenarios {
+  var script = Script.new(world)
+  for step in steps { _ = script.add(step) }
+
+  // The first two lines are a comment and a blank.
+  at = 2 + Int(position) % (script.lines.size - 2)
+  before = if is_after_comment { "# A note" } else { "list quilt" }
+  script.lines[at] = "{before}{odd.mark}{script.lines[at]}"
+
+  complaint = "the line has a line break inside it, so save the file with LF or CR LF line endings"
+  stderr = "lightbudget: line {at + 1}: {complaint}\n"
+  scenarios.run(main.main, autostart: false, () => {
+    expect script.run() == CommandResult { exit_code: 2, stderr }
+  })
+}
+
+test "a spare CR or a page break at either end of a line does no harm" (
+  world: World,
+  steps: List<Step>,
+  is_page_break: Bool,
+) with scenarios {
+  var script = Script.new(world)
+  for step in steps { _ = script.add(step) }
+  spare = if is_page_break { OddBreak.form_feed } else { OddBreak.carriage_return }
+  for edit line in script.lines { line = "{spare.mark}{line}{spare.mark}\r" }
+
+  scenarios.run(main.main, autostart: false, () => { expect script.run() == script.expected })
+}
