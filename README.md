@@ -45,6 +45,8 @@ add new ones at the end, after a fresh `today` line, and the earlier answers sta
   places, and an allowance four.
 - A name or a label is one word. No two of an object's displays and loans may share a label.
 - Blank lines, and lines that begin with `#`, are skipped.
+- Lines end with LF or CR LF. Any other kind of line break inside a line is an error, even in a
+  comment.
 
 It exits with 0 if all went well, and with 1 if a booking was refused or a record was over the
 allowance. If the file can't be read or a line makes no sense, it prints only that error and exits

@@ -1,5 +1,6 @@
 // Reads one line of the command's file. README.md describes the format.
 import time { Date }
+import unicode
 import ./budget { Entry, Kind }
 import ./light { Allowance, Lighting, Period, WindowDays }
 
@@ -17,6 +18,13 @@ const entry_form = "OBJECT display|loan LABEL DATE to DATE N lux N hours"
 
 // Returns none for a blank line or a comment.
 pub fn parse(line: Str) -> Statement? {
+  // An editor may show this as two lines. If the first were a comment, the second would be skipped.
+  if unicode.trim(line).chars.any(char => is_line_break(char)) {
+    fail BadLine {
+      message: "the line has a line break inside it, so save the file with LF or CR LF line endings",
+    }
+  }
+
   words = line.words().list()
   keyword = try words.first()
   if keyword.starts_with("#") { return none }
@@ -32,6 +40,8 @@ pub fn parse(line: Str) -> Statement? {
     else => fail wrong_form(keyword)
   }
 }
+
+fn is_line_break(char: Char) -> Bool { char is '\n'..='\r' | '\u{85}' | '\u{2028}' | '\u{2029}' }
 
 fn wrong_form(keyword: Str) -> BadLine {
   message = match keyword {
