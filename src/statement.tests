@@ -61,6 +61,11 @@ test "a number that's out of range or too fine is rejected, and never rounded" {
   }
 }
 
+test "a point between the thousands isn't taken for a decimal point" {
+  expect complaint("record q loan a 2027-03-01 to 2027-03-31 1.500 lux 8 hours")
+    == "expected 0 to 92 quadrillion lux, with at most 2 decimal places, but found '1.500'"
+}
+
 test "any entry reads back as it was written" (kind: Kind, lighting: Lighting) {
   line = "reserve q {kind.name} a {lighting.period} {lighting.lux} lux {lighting.hours} hours"
   expect parse(line) == :reserve("q", Entry { label: "a", kind, lighting })
