@@ -12,6 +12,31 @@ test "a day's light is the brightness times the hours, exactly" {
   }
 }
 
+type Whole = Int where 0 <= it <= 23
+type Digit = Int where 0 <= it <= 9
+type Digits = List<Digit> where it.size <= 4
+type Zeros = Int where 0 <= it <= 5
+
+test "an amount is read exactly, unless it's written with too many decimal places" (
+  whole: Whole,
+  digits: Digits,
+  zeros: Zeros,
+) {
+  fraction = digits.map(digit => "{digit}").join("") + "0".repeat(zeros)
+  text = "{whole}.{fraction}"
+  for (units, places) in [
+    (read_lux(text)?.units, 2),
+    (read_hours(text)?.units, 2),
+    (read_lux_hours(text)?.units, 4),
+  ] {
+    if fraction.size > places {
+      expect units is none
+    } else {
+      expect units == "{whole}{fraction.pad_end(places, '0')}".to_int()
+    }
+  }
+}
+
 test "an exposure prints in lux-hours" {
   expect Exposure { units: 0 }.text() == "0"
   expect Exposure { units: 1 }.text() == "0.0001"
