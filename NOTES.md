@@ -36,7 +36,8 @@
 - Names and labels are compared exactly, so `Quilt` and `quilt` are two objects.
 - A window is from 1 to 3,652,425 days, which is the calendar from year 0 to year 9999. One that
   runs off the calendar is named by its days on it.
-- A number with too many decimal places is rejected, and never rounded.
+- A number with too many decimal places is rejected, and never rounded. Zeros count, so `1.500 lux`
+  is rejected.
 - `day` and `hour` may be written for `days` and `hours`.
 - A control character in a name or a label is printed as U+FFFD.
 - A Budget that's copied out of a Collection knows the date of that object's last request, which may

@@ -15,9 +15,18 @@ pub type LuxHours = AnyLuxHours where it >= 0
 claim Lux(1).units * DailyHours(1).units == LuxHours(1).units
 
 // These return none for a number that's out of range, or has too many decimal places.
-pub fn read_lux(text: Str) -> Lux? { Lux.of(try AnyLux.read(text)) }
-pub fn read_hours(text: Str) -> DailyHours? { DailyHours.of(try AnyHours.read(text)) }
-pub fn read_lux_hours(text: Str) -> LuxHours? { LuxHours.of(try AnyLuxHours.read(text)) }
+pub fn read_lux(text: Str) -> Lux? { Lux.of(try read_amount<AnyLux>(text)) }
+pub fn read_hours(text: Str) -> DailyHours? { DailyHours.of(try read_amount<AnyHours>(text)) }
+pub fn read_lux_hours(text: Str) -> LuxHours? { LuxHours.of(try read_amount<AnyLuxHours>(text)) }
+
+const decimal_digits = ascii_set("0123456789")
+
+// Zeros count as places too, since whoever writes 1.500 lux may well mean fifteen hundred.
+fn read_amount<Amount: Decimal>(text: Str) -> Amount? {
+  (_, fraction) = text.cut('.')
+  if fraction is some(after) and after.skip(0, decimal_digits) > Amount.places { return none }
+  Amount.read(text)
+}
 
 pub const first_calendar_day = -719_528
 pub const last_calendar_day = 2_932_896
