@@ -44,3 +44,8 @@ test "an exposure prints in lux-hours" {
   expect Exposure { units: 120_005_000 }.text() == "12,000.5"
   expect Exposure { units: 1 << 70 }.text() == "118,059,162,071,741,130.3424"
 }
+
+test "the lowest exposure prints too" {
+  expect Exposure { units: -(1 << 126) - (1 << 126) }.text()
+    == "-17,014,118,346,046,923,173,168,730,371,588,410.5728"
+}
