@@ -44,6 +44,8 @@ pub data Exposure { units: i128 }
 pub Exposure is Shown {
   // Prints lux-hours, as in 12,000.5.
   fn text(self) -> Text {
+    claim never panics
+
     sign = if @units < 0 { "-" } else { "" }
     size = @units.abs()
     "{sign}{size / 10_000}.{Int(size % 10_000).zero_pad(4)}".with_commas().without_trailing_zeros()
