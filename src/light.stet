@@ -47,8 +47,9 @@ pub Exposure is Shown {
     claim never panics
 
     sign = if @units < 0 { "-" } else { "" }
-    size = @units.abs()
-    "{sign}{size / 10_000}.{Int(size % 10_000).zero_pad(4)}".with_commas().without_trailing_zeros()
+    whole = (@units / 10_000).abs()
+    fraction = Int(@units % 10_000).abs()
+    "{sign}{whole}.{fraction.zero_pad(4)}".with_commas().without_trailing_zeros()
   }
 }
 
