@@ -54,14 +54,13 @@ with 2. It exits with 3 if its output was lost, or quietly with 141 if its reade
 
 ## The library
 
-Start from src/collection.stet, or from src/budget.stet for a single object. The library is those
-two, src/windows.stet and src/light.stet, and it uses no files and no clock. From a file in src/:
+Start from a Collection (src/collection.stet), or from a Budget (src/budget.stet) for a single
+object. lightbudget.stet lists the library's types, and it uses no files and no clock. In your own
+project, run `stet add DIR museum/lightbudget`, where DIR is this folder, and then write:
 
 ```stet
 import time { Date }
-import ./budget { Entry, Refusal }
-import ./collection { Collection }
-import ./light { Allowance, Lighting, Period }
+import museum/lightbudget { Allowance, Collection, Entry, Lighting, Period, Refusal }
 
 fn main() {
   var museum = Collection.new(Date { year: 2027, month: 1, day: 6 })

@@ -149,7 +149,7 @@ pub fn Budget.overrun_with(self, lighting: Lighting) -> Overrun? {
 
 // Records a past display or loan. The light has already fallen, so it's recorded even if it's over
 // the allowance, and the worst window is returned. That may hold reservations, which stay.
-pub fn Budget.record(edit self, entry: Entry, today: Date) -> Overrun? {
+pub fn Budget.record(edit self, entry: Entry, today: Date) -> Overrun? fails Mistake {
   spec period = entry.lighting.period
   spec now = today.day_number()
   claim @first_unlit == max(old @first_unlit, now)
@@ -173,7 +173,7 @@ pub fn Budget.record(edit self, entry: Entry, today: Date) -> Overrun? {
 }
 
 // Books a future display or loan, unless a window that it touches would go over the allowance.
-pub fn Budget.reserve(edit self, entry: Entry, today: Date) {
+pub fn Budget.reserve(edit self, entry: Entry, today: Date) fails Refusal | Mistake {
   spec period = entry.lighting.period
   spec together = (old self).lightings() + [entry.lighting]
   spec now = today.day_number()
@@ -228,7 +228,7 @@ pub spec fn Budget.has_freed(self, before: Budget, label: Str, now: Int, freed: 
 
 // Cancels a reservation from today on, and returns the days that this frees. If it has begun, its
 // earlier days stay, as a past display with the same label.
-pub fn Budget.cancel(edit self, label: Str, today: Date) -> Period {
+pub fn Budget.cancel(edit self, label: Str, today: Date) -> Period fails Mistake {
   spec now = today.day_number()
   claim @first_unlit == max(old @first_unlit, now)
   claim succeeds == (now >= old @first_unlit and (old self).can_cancel(label, now))

@@ -2,7 +2,7 @@
 //
 // Today only moves forward, so a day that has been lit can never be canceled by backdating.
 import time { Date }
-import ./budget { Budget, Entry, Overrun, Refusal, fits, is_worst_overrun }
+import ./budget { Budget, Entry, Mistake, Overrun, Refusal, fits, is_worst_overrun }
 import ./light { Allowance, Period, light_on }
 
 // A request that makes no sense for this collection. It changes nothing.
@@ -42,7 +42,7 @@ pub fn Collection.new(today: Date) -> Collection {
   Collection { today, budgets: Map() }
 }
 
-pub fn Collection.advance_to(edit self, today: Date) {
+pub fn Collection.advance_to(edit self, today: Date) fails CollectionMistake {
   claim succeeds == (today.day_number() >= (old @today).day_number())
   claim identical(@budgets, old @budgets)
   claim @today == if succeeds { today } else { old @today }
@@ -66,7 +66,7 @@ spec fn Collection.is_unchanged_from(self, before: Collection, object: Str) -> B
   }
 }
 
-pub fn Collection.add_object(edit self, object: Str, allowance: Allowance) {
+pub fn Collection.add_object(edit self, object: Str, allowance: Allowance) fails CollectionMistake {
   claim succeeds == not (old @budgets).has(object)
   claim if succeeds { @budgets.get(object) == Budget.new(allowance) }
   claim if fails { identical(self, old self) }
@@ -76,7 +76,7 @@ pub fn Collection.add_object(edit self, object: Str, allowance: Allowance) {
   @budgets[object] = Budget.new(allowance)
 }
 
-pub fn Collection.budget(self, object: Str) -> read Budget {
+pub fn Collection.budget(self, object: Str) -> read Budget fails CollectionMistake {
   claim succeeds == @budgets.has(object)
   claim if succeeds { result == @budgets[object] }
 
@@ -84,7 +84,8 @@ pub fn Collection.budget(self, object: Str) -> read Budget {
 }
 
 // Records a past display or loan, and returns the worst window if it's over the allowance.
-pub fn Collection.record(edit self, object: Str, entry: Entry) -> Overrun? {
+pub fn Collection.record(edit self, object: Str, entry: Entry) -> Overrun?
+    fails Mistake | CollectionMistake {
   spec period = entry.lighting.period
   claim succeeds
     == ((old @budgets).get(object) is some(before)
@@ -103,7 +104,8 @@ pub fn Collection.record(edit self, object: Str, entry: Entry) -> Overrun? {
 }
 
 // Books a future display or loan, or fails with a Refusal if it would go over the allowance.
-pub fn Collection.reserve(edit self, object: Str, entry: Entry) {
+pub fn Collection.reserve(edit self, object: Str, entry: Entry)
+    fails Refusal | Mistake | CollectionMistake {
   spec period = entry.lighting.period
   spec is_sensible = (old @budgets).get(object) is some(known)
     and period.first >= (old @today).day_number()
@@ -142,7 +144,8 @@ pub fn Collection.reserve(edit self, object: Str, entry: Entry) {
 }
 
 // Cancels a reservation from today on, and returns the days that this frees.
-pub fn Collection.cancel(edit self, object: Str, label: Str) -> Period {
+pub fn Collection.cancel(edit self, object: Str, label: Str) -> Period
+    fails Mistake | CollectionMistake {
   spec now = (old @today).day_number()
   claim succeeds == ((old @budgets).get(object) is some(before) and before.can_cancel(label, now))
   claim if succeeds {

@@ -1,0 +1,32 @@
+// The library, as other projects see it. Each type brings its public fields and methods with it.
+
+pub module
+
+import ./src/budget
+import ./src/collection
+import ./src/light
+import ./src/windows
+
+pub type Collection = collection.Collection
+pub type CollectionMistake = collection.CollectionMistake
+
+pub type Budget = budget.Budget
+pub type Entry = budget.Entry
+pub type Kind = budget.Kind
+pub type Mistake = budget.Mistake
+pub type Overrun = budget.Overrun
+pub type Refusal = budget.Refusal
+
+pub type Window = windows.Window
+
+pub type Allowance = light.Allowance
+pub type Exposure = light.Exposure
+pub type Lighting = light.Lighting
+pub type Period = light.Period
+pub type WindowDays = light.WindowDays
+pub type Lux = light.Lux
+pub type DailyHours = light.DailyHours
+pub type LuxHours = light.LuxHours
+pub type AnyLux = light.AnyLux
+pub type AnyHours = light.AnyHours
+pub type AnyLuxHours = light.AnyLuxHours
