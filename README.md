@@ -103,13 +103,15 @@ These hold for a Collection and for a lone Budget, in every call that returns:
   allowance.
 - A cancel succeeds exactly when the reservation has a day left. It frees just that reservation's
   light from today on, and returns those days. It keeps every other entry, and the light on every
-  earlier day. The label is freed only if the display hadn't begun.
+  earlier day. The label is freed only if the display hadn't begun. If it had, only its last day
+  changes.
 - A refusal or a mistake changes no entry or allowance, and a request for one object changes no
   other.
 - Today never moves backward. A Collection accepts any date from its today on. A lone Budget fails
   any request whose today is earlier than one that it was given before, whatever is said above.
 - No method takes light from a day before today, changes an allowance, or adds light from today on
-  to a window that's then over the allowance. A method that's added later has to prove this too.
+  to a window that's then over the allowance. Only a cancel drops or alters an entry. A method
+  that's added later has to prove this too.
 
 And of dates:
 

@@ -43,6 +43,7 @@ pub type Budget {
   }
   claim every method { @remembers(old self, @first_unlit) }
   claim every method { @books_safely(old self, @first_unlit) }
+  claim every method except [cancel] { @keeps_entries(old self) }
 
 pub fn Budget.new(allowance: Allowance) -> Budget {
   claim result.allowance == allowance and result.entries.is_empty()
@@ -81,6 +82,12 @@ pub spec fn Budget.has_label(self, label: Str) -> Bool {
 // The light in the object's window that begins on day `start`.
 pub spec fn Budget.light_at(self, start: Int) -> Int {
   light_in(@lightings(), start, @allowance.window_days)
+}
+
+// Whether every entry of `before` is still here, just as it was.
+pub spec fn Budget.keeps_entries(self, before: Budget) -> Bool {
+  before.entries.size <= @entries.size
+    and every i in 0..before.entries.size { @entries[i] == before.entries[i] }
 }
 
 // Whether each day before day `now` still has all the light that it had in `before`.
@@ -226,6 +233,24 @@ pub spec fn Budget.has_freed(self, before: Budget, label: Str, now: Int, freed: 
   }
 }
 
+// Whether each entry is one of `before`'s, except that the one with this label now ends on the day
+// before day `now`.
+pub spec fn Budget.has_only_shortened(self, before: Budget, label: Str, now: Int) -> Bool {
+  every entry in @entries {
+    if entry.label == label {
+      entry.lighting.period.last == now - 1 and any was in before.entries {
+        was.label == label
+          and was.kind == entry.kind
+          and was.lighting.period.first == entry.lighting.period.first
+          and was.lighting.lux == entry.lighting.lux
+          and was.lighting.hours == entry.lighting.hours
+      }
+    } else {
+      before.entries.has(entry)
+    }
+  }
+}
+
 // Cancels a reservation from today on, and returns the days that this frees. If it has begun, its
 // earlier days stay, as a past display with the same label.
 pub fn Budget.cancel(edit self, label: Str, today: Date) -> Period fails Mistake {
@@ -236,6 +261,7 @@ pub fn Budget.cancel(edit self, label: Str, today: Date) -> Period fails Mistake
   claim @allowance == old @allowance
 
   claim if succeeds { @has_freed(old self, label, now, result) }
+  claim if succeeds { @has_only_shortened(old self, label, now) }
 
   // The harms: light that has fallen is forgotten, or another booking is lost.
   claim every day: Int {

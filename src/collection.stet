@@ -36,6 +36,13 @@ pub type Collection { pub readonly today: Date, pub readonly budgets: Map<Text, 
     }
   }
 
+  // Only canceling drops or alters a display or a loan.
+  claim every method except [cancel] {
+    every name, before in old @budgets {
+      @budgets.get(name) is some(after) and after.keeps_entries(before)
+    }
+  }
+
 pub fn Collection.new(today: Date) -> Collection {
   claim result.today == today and result.budgets.is_empty()
 
@@ -150,6 +157,7 @@ pub fn Collection.cancel(edit self, object: Str, label: Str) -> Period
   claim succeeds == ((old @budgets).get(object) is some(before) and before.can_cancel(label, now))
   claim if succeeds {
     @budgets[object].has_freed((old @budgets)[object], label, now, result)
+      and @budgets[object].has_only_shortened((old @budgets)[object], label, now)
   }
 
   claim if fails { @is_unchanged_from(old self, object) }
