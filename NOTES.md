@@ -1,6 +1,11 @@
 # Notes
 
 ## Open questions about the spec
+- **How should a record be corrected, or an allowance changed?** Today that takes an edit of its line,
+  and the file doesn't say which bookings were once accepted. So the edit can refuse a loan that has
+  already taken place, whose light then stops counting, **against rule 6**. Lengthening a record by
+  five days was enough for a later show to be accepted at 26,000 lux-hours of 15,000. README.md warns
+  of it. The alternative is new kinds of line that amend a record or an allowance from today on.
 - **What if a past display was over the allowance?** It's recorded anyway, since the light has
   already fallen, and the answer names the worst window. Reservations in that window stay, for staff
   to decide on. No new booking may touch the window, not even one at 0 lux.
@@ -29,8 +34,8 @@
 
 ## Other rules
 - Loans and displays count alike. The word only tells staff which is which.
-- An object's allowance can't be changed, and a record can't be withdrawn. To correct one, edit its
-  line in the file, which decides every later line afresh.
+- An object's allowance can't be changed, and a record can't be withdrawn, except by editing the
+  file. README.md says how to do that safely.
 - A refused booking doesn't take its label, so it can be tried again, and canceling it is a mistake.
   Canceling before the first day frees the label. Canceling later keeps it, for the days shown.
 - Names and labels are compared exactly, so `Quilt` and `quilt` are two objects.

@@ -32,6 +32,12 @@ it prints:
 The file is the whole record, and the command saves nothing. Its lines are carried out in order, so
 add new ones at the end, after a fresh `today` line, and the earlier answers stay as they were.
 
+**Editing an old line decides every later line afresh.** A loan that has already taken place may then
+be refused, and its light would no longer count. So if a record missed some days or some brightness,
+add the difference as a new record at the end. Before you edit a record or an allowance, keep the
+output, and afterward check that every booking has the answer that it had. If a past one is now
+refused, `record` it at the end.
+
 | Line | What it does |
 |-|-|
 | `today DATE` | Sets the first day whose lights haven't been on yet. It comes first, and can't move backward. |

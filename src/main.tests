@@ -63,6 +63,27 @@ test "a record that's over the allowance is flagged" with scenarios {
   })
 }
 
+test "light that a record missed is added at the end, and a past loan still counts" with scenarios {
+  lines = [
+    "record quilt display autumn 2026-10-01 to 2026-10-05 50 lux 8 hours",
+    "reserve quilt loan lyon 2027-02-01 to 2027-03-02 50 lux 8 hours",
+    "today 2027-04-01",
+    "record quilt display autumn-extra 2026-10-06 to 2026-10-10 50 lux 8 hours",
+    "reserve quilt display summer 2027-06-01 to 2027-06-25 50 lux 8 hours",
+  ]
+
+  stdout = """
+    line 3: recorded quilt display autumn
+    line 4: reserved quilt loan lyon
+    line 6: recorded quilt display autumn-extra, OVER THE ALLOWANCE: 2026-03-03 to 2027-03-02 has 16,000 lux-hours, 1,000 too many
+    line 7: REFUSED quilt display summer: 2026-06-26 to 2027-06-25 would have 26,000 lux-hours, 11,000 too many
+
+    """
+  with_tool(() => {
+    expect run_lines(lines) == CommandResult { exit_code: 1, stdout }
+  })
+}
+
 test "a bad line stops the run, and no booking is confirmed" with scenarios {
   booking = "reserve quilt loan a 2027-03-01 to 2027-03-02 50 lux 8 hours"
   with_tool(() => {
