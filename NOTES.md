@@ -9,6 +9,11 @@
 - **What if a past display was over the allowance?** It's recorded anyway, since the light has
   already fallen, and the answer names the worst window. Reservations in that window stay, for staff
   to decide on. No new booking may touch the window, not even one at 0 lux.
+- **Should a late record name the reservations that it puts over?** It names only its worst window,
+  which may be wholly in the past. So a promised loan can go over the allowance with no word about
+  that loan. The alternative is to list each one.
+- **How is a display entered that's already running?** As a record up to yesterday and a reservation
+  from today, with two labels. The alternative is one line that's split for you.
 - **Can a display be canceled once it has begun?** Only its remaining days can. The days before
   today still count, and a display that has ended can't be canceled.
 - **Is today past or future?** Future: it's the first day whose lights haven't been on yet. It can be
@@ -17,9 +22,17 @@
 - **Does a lone Budget remember the date of a request that failed?** Yes. It rejects any `today`
   before the latest that it has been given, so a cancel that came too late can't be tried again with
   an earlier date. The cost is that a `today` mistyped as too late can't be taken back, just as in a
-  Collection.
+  Collection. The alternative is to keep only the dates of requests that succeed.
+- **Should a Budget that's copied out of a Collection know the Collection's today?** It knows only the
+  date of that object's last request, so the copy accepts a backdated cancel of a display that has
+  since ended. Nothing that's done to the copy reaches the Collection. The alternative is to tell
+  every object each new date, which takes time for each object.
 - **May two displays of one object share a day?** Yes, as with a gallery by day and a reception that
-  evening. Their light adds up. Nothing checks that the object can be in both places.
+  evening. Their light adds up. Nothing checks that the object can be in both places, or that a
+  day has only 24 hours. So recording a show that was also reserved counts it twice.
+- **Are windows of thousands of years needed, as a lifetime cap?** They work, but a request takes
+  about 60 ms at the longest window, against a quarter of a millisecond at a century. The
+  alternative is a search that visits only the days on which the light changes.
 - **Which window is the worst if several tie?** The earliest.
 
 ## Rules that must always hold
@@ -42,8 +55,6 @@
 - A window is from 1 to 3,652,425 days, which is the calendar from year 0 to year 9999. One that
   runs off the calendar is named by its days on it.
 - A number with too many decimal places is rejected, and never rounded. Zeros count, so `1.500 lux`
-  is rejected.
+  is rejected. An allowance may have four, so `15.000 lux-hours` is fifteen.
 - `day` and `hour` may be written for `days` and `hours`.
 - A control character in a name or a label is printed as U+FFFD.
-- A Budget that's copied out of a Collection knows the date of that object's last request, which may
-  be earlier than the Collection's today. Nothing that's done to the copy reaches the Collection.

@@ -127,7 +127,8 @@ And of dates:
   light. Neither function can panic.
 
 The proofs stop at the library, which has no clock and so has to trust the `today` that it's given.
-They take the calendar from Stet's standard library.
+They take the calendar from Stet's standard library. They're about one run of a file, and can't
+compare it with a run from before the file was edited.
 
 ## What's only tested
 
