@@ -1,0 +1,74 @@
+// Runs the real main on files that put the past right, by lines that are added at the end.
+import server/scenarios { CommandResult, run_command }
+import ./main
+
+fn expect_run(input: Str, expected: CommandResult) {
+  scenarios.run(main.main, autostart: false, () => { expect run_command("", input) == expected })
+}
+
+test "a record is lengthened, and a loan that has taken place still counts" with scenarios {
+  input = """
+    today 2027-01-06
+    object quilt 15000 lux-hours per 365 days
+    record quilt display autumn 2026-10-01 to 2026-10-05 50 lux 8 hours
+    reserve quilt loan lyon 2027-02-01 to 2027-03-02 50 lux 8 hours
+    today 2027-04-01
+    correct quilt autumn 2026-10-01 to 2026-10-10 50 lux 8 hours
+    reserve quilt display summer 2027-06-01 to 2027-06-25 50 lux 8 hours
+    list quilt
+    """
+  stdout = """
+    line 3: recorded quilt display autumn
+    line 4: reserved quilt loan lyon
+    line 6: corrected quilt display autumn, OVER THE ALLOWANCE: 2026-03-03 to 2027-03-02 has 16,000 lux-hours, 1,000 too many
+    line 7: REFUSED quilt display summer: 2026-06-26 to 2027-06-25 would have 26,000 lux-hours, 11,000 too many
+    line 8: quilt display autumn 2026-10-01 to 2026-10-10 50 lux 8 hours
+    line 8: quilt loan lyon 2027-02-01 to 2027-03-02 50 lux 8 hours
+
+    """
+  expect_run(input, CommandResult { exit_code: 1, stdout })
+}
+
+test "a correction that lowers the light makes room, and changes no earlier answer" with scenarios {
+  input = """
+    today 2027-01-06
+    object quilt 15000 lux-hours per 365 days
+    record quilt display autumn 2026-10-01 to 2026-10-03 500 lux 8 hours
+    reserve quilt loan lyon 2027-03-01 to 2027-03-30 50 lux 8 hours
+    correct quilt autumn 2026-10-01 to 2026-10-03 50 lux 8 hours
+    list quilt
+    reserve quilt loan lyon 2027-03-01 to 2027-03-30 50 lux 8 hours
+    """
+  stdout = """
+    line 3: recorded quilt display autumn
+    line 4: REFUSED quilt loan lyon: 2026-03-31 to 2027-03-30 would have 24,000 lux-hours, 9,000 too many
+    line 5: corrected quilt display autumn
+    line 6: quilt display autumn 2026-10-01 to 2026-10-03 50 lux 8 hours
+    line 7: reserved quilt loan lyon
+
+    """
+  expect_run(input, CommandResult { exit_code: 1, stdout })
+}
+
+test "a loan can't be corrected on its last day" with scenarios {
+  input = """
+    today 2027-01-06
+    object quilt 15000 lux-hours per 365 days
+    reserve quilt loan lyon 2027-02-01 to 2027-03-02 50 lux 8 hours
+    today 2027-03-02
+    correct quilt lyon 2027-02-01 to 2027-03-01 50 lux 8 hours
+    """
+  stderr = "lightbudget: line 5: that display or loan hasn't ended, so it can't be corrected\n"
+  expect_run(input, CommandResult { exit_code: 2, stderr })
+}
+
+test "a correction can't reach today" with scenarios {
+  input = """
+    today 2027-01-06
+    object quilt 15000 lux-hours per 365 days
+    record quilt display autumn 2026-10-01 to 2026-10-05 50 lux 8 hours
+    correct quilt autumn 2026-10-01 to 2027-01-06 50 lux 8 hours
+    """
+  stderr = "lightbudget: line 4: a past display has to end before today\n"
+  expect_run(input, CommandResult { exit_code: 2, stderr })
+}
