@@ -17,9 +17,13 @@ fn title(object: Object, booking: Booking) -> Text {
   "{object.name} {if booking.is_loan { "loan" } else { "display" }} {booking.label.name}"
 }
 
-fn details(object: Object, booking: Booking) -> Text {
+fn dates_and_light(booking: Booking) -> Text {
   light = "{decimal(booking.lux, 2)} lux {decimal(booking.hours, 2)} hours"
-  "{title(object, booking)} {booking.first} to {booking.last} {light}"
+  "{booking.first} to {booking.last} {light}"
+}
+
+fn details(object: Object, booking: Booking) -> Text {
+  "{title(object, booking)} {dates_and_light(booking)}"
 }
 
 fn object_line(object: Object, rule: Rule) -> Text {
@@ -33,6 +37,10 @@ fn line_for(step: Step, before: Model) -> Text {
     :act(object, :reserve(request)) =>
       "reserve {details(object, before.booking(object, request, false))}"
     :act(object, :cancel(label)) => "cancel {object.name} {label.name}"
+    :act(object, :correct(request)) => {
+      booking = before.booking(object, request, true)
+      "correct {object.name} {request.label.name} {dates_and_light(booking)}"
+    }
     :wait(days) => "today {days_after(before.today, days)}"
     :add(object, rule) => object_line(object, rule)
   }
@@ -58,6 +66,12 @@ fn answers_for(step: Step, outcome: Outcome, before: Model) -> List<Text> {
     :act(object, :cancel(label)) if outcome is :freed(first, last) => [
       "canceled {object.name} {label.name}, which frees {first} to {last}",
     ]
+    :act(object, :correct(request)) => {
+      is_loan = before.rows_of(object).any(row => row.label == request.label and row.is_loan)
+      name = title(object, Booking { ..before.booking(object, request, true), is_loan })
+      overrun = overrun_text(outcome, "has") else return ["corrected {name}"]
+      ["corrected {name}, OVER THE ALLOWANCE: {overrun}"]
+    }
     else => []
   }
 }

@@ -43,7 +43,7 @@ pub data Request {
   hours: Small,
 }
 
-pub type Action = record(Request) | reserve(Request) | cancel(Label)
+pub type Action = record(Request) | reserve(Request) | cancel(Label) | correct(Request)
 pub type Step = act(Object, Action) | wait(Wait) | add(Object, Rule)
 
 // A request in full. Its lux and hours are in hundredths.
@@ -69,8 +69,8 @@ pub fn days_after(date: Date, days: Int) -> Date {
   date.plus_days(days) else panic("a history is far from the calendar's ends")
 }
 
-// A reservation begins `offset` days after the day before yesterday, and a record that long before
-// today.
+// A reservation begins `offset` days after the day before yesterday, and a record or a correction
+// that long before today.
 pub fn Model.booking(self, object: Object, request: Request, is_past: Bool) -> Booking {
   scale = @rules.get(object)?.scale else Scale.whole
   first = days_after(@today, if is_past { -request.offset } else { request.offset - 2 })
@@ -144,12 +144,29 @@ fn Model.cancel(edit self, object: Object, label: Label) -> Outcome {
   :freed(unlit[0].date, unlit[unlit.size - 1].date)
 }
 
+// The display's rows give way to new ones in the same place, and no other row is touched.
+fn Model.correct(edit self, object: Object, request: Request) -> Outcome {
+  at = @rows.find_where(row => row.object == object and row.label == request.label)
+    else return :mistake("the object has no display or loan with that label")
+  rows = @rows_of(object).filter(row => row.label == request.label)
+  if rows.any(row => row.date >= @today) {
+    return :mistake("that display or loan hasn't ended, so it can't be corrected")
+  }
+
+  booking = Booking { ..@booking(object, request, true), is_loan: rows[0].is_loan }
+  if booking.last >= @today { return :mistake("a past display has to end before today") }
+
+  @rows = @rows[..at] + booking.rows(object) + @rows[at..].filter(row => not rows.has(row))
+  verdict(@rules[object], @rows_of(object), booking)
+}
+
 pub fn Model.run(edit self, step: Step) -> Outcome {
   match step {
     :act(object, _) if not @rules.has(object) => :mistake("there's no object with that name")
     :act(object, :record(request)) => @book(object, request, true)
     :act(object, :reserve(request)) => @book(object, request, false)
     :act(object, :cancel(label)) => @cancel(object, label)
+    :act(object, :correct(request)) => @correct(object, request)
     :wait(days) if days < 0 => :mistake("today can't move backward")
     :wait(days) => {
       @today = days_after(@today, days)
