@@ -22,6 +22,7 @@ pub table Mistake | message: Str {
   unknown_label   | "the object has no display or loan with that label"
   already_over    | "that display or loan has ended, so it can't be canceled"
   today_goes_back | "today can't move backward"
+  has_days_left   | "that display or loan hasn't ended, so it can't be corrected"
 }
 
 // A reservation that would go over the allowance. It changes no entry.
@@ -41,9 +42,9 @@ pub type Budget {
   claim every method {
     @allowance == old @allowance and @first_unlit >= old @first_unlit
   }
-  claim every method { @remembers(old self, @first_unlit) }
+  claim every method except [correct] { @remembers(old self, @first_unlit) }
   claim every method { @books_safely(old self, @first_unlit) }
-  claim every method except [cancel] { @keeps_entries(old self) }
+  claim every method except [cancel, correct] { @keeps_entries(old self) }
 
 pub fn Budget.new(allowance: Allowance) -> Budget {
   claim result.allowance == allowance and result.entries.is_empty()
@@ -140,6 +141,16 @@ pub spec fn Budget.is_verdict(self, answer: Overrun?, period: Period) -> Bool {
   }
 }
 
+// Returns the worst window that touches `period`, or none if they're all within the allowance.
+fn worst_overrun(lightings: [Lighting], period: Period, allowance: Allowance) -> Overrun? {
+  claim (result is none) == fits(lightings, period, allowance)
+  claim if result is some(overrun) { is_worst_overrun(overrun, lightings, period, allowance) }
+
+  window = worst_window(lightings, period, allowance.window_days)
+  excess = window.exposure.units - i128(allowance.lux_hours.units)
+  if excess > 0 { Overrun { window, excess: Exposure { units: excess } } } else { none }
+}
+
 // Returns the worst window that `lighting` would touch if it were added, or none if they'd all be
 // within the allowance. Use it to try shorter dates or dimmer lights.
 pub fn Budget.overrun_with(self, lighting: Lighting) -> Overrun? {
@@ -149,9 +160,7 @@ pub fn Budget.overrun_with(self, lighting: Lighting) -> Overrun? {
     is_worst_overrun(overrun, together, lighting.period, @allowance)
   }
 
-  window = worst_window(@lightings() + [lighting], lighting.period, @allowance.window_days)
-  excess = window.exposure.units - i128(@allowance.lux_hours.units)
-  if excess > 0 { Overrun { window, excess: Exposure { units: excess } } } else { none }
+  worst_overrun(@lightings() + [lighting], lighting.period, @allowance)
 }
 
 // Records a past display or loan. The light has already fallen, so it's recorded even if it's over
@@ -284,4 +293,58 @@ pub fn Budget.cancel(edit self, label: Str, today: Date) -> Period fails Mistake
 
   @entries[at].lighting.period = Period { first: period.first, last: @first_unlit - 1 }
   Period { first: @first_unlit, last: period.last }
+}
+
+// Whether the entry with this label ended before day `now`.
+pub spec fn Budget.can_correct(self, label: Str, now: Int) -> Bool {
+  any entry in @entries { entry.label == label and entry.lighting.period.last < now }
+}
+
+// Whether the entries are `before`'s, in their order, except for this label's new `lighting`.
+pub spec fn Budget.has_only_corrected(
+  self,
+  before: Budget,
+  label: Str,
+  lighting: Lighting,
+) -> Bool {
+  @entries.size == before.entries.size and every i, was in before.entries {
+    @entries[i].label == was.label
+      and @entries[i].kind == was.kind
+      and @entries[i].lighting == if was.label == label { lighting } else { was.lighting }
+  }
+}
+
+// Whether each day from day `now` on has just the light that it had in `before`.
+pub spec fn Budget.keeps_future(self, before: Budget, now: Int) -> Bool {
+  every day: Int {
+    if day >= now {
+      light_on(@lightings(), day) == light_on(before.lightings(), day)
+    }
+  }
+}
+
+// Replaces the dates and lights of a display or loan that has ended. As with a record, the light
+// has already fallen, so it's never refused, and the worst window is returned if that's over.
+pub fn Budget.correct(edit self, label: Str, lighting: Lighting, today: Date) -> Overrun?
+    fails Mistake {
+  spec now = today.day_number()
+  claim @first_unlit == max(old @first_unlit, now)
+  claim succeeds
+    == (now >= old @first_unlit
+      and lighting.period.last < now
+      and (old self).can_correct(label, now))
+  claim if succeeds { @has_only_corrected(old self, label, lighting) }
+  claim if succeeds { @is_verdict(result, lighting.period) }
+  claim if fails { @is_unchanged_from(old self) }
+
+  // The harms: another display or loan is lost, or light is booked or canceled with no check.
+  claim every entry in old @entries { entry.label == label or @entries.has(entry) }
+  claim @keeps_future(old self, now)
+
+  @advance_to(today)
+  at = @find(label) else fail Mistake.unknown_label
+  if @entries[at].lighting.period.last >= @first_unlit { fail Mistake.has_days_left }
+  if lighting.period.last >= @first_unlit { fail Mistake.not_over_yet }
+  @entries[at].lighting = lighting
+  worst_overrun(@lightings(), lighting.period, @allowance)
 }

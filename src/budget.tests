@@ -160,3 +160,28 @@ test "no request may have an earlier today than the one before it" {
   expect budget.record(Entry { ..autumn, label: "again" }, new_year) fails Mistake.today_goes_back
   expect budget.entries == [autumn]
 }
+
+test "a loan that was cut short is corrected in its place, and stays a loan" {
+  var budget = budget_of(12_000, 365)
+  loan = Entry { label: "lyon", kind: :loan, lighting: lit("2027-04-01", "2027-04-30", 50, 8) }
+  budget.reserve(loan, new_year)
+  expect budget.book("later", lit("2029-01-01", "2029-01-02", 50, 8)) == "reserved"
+  later = budget.entries[1]
+
+  closing = date("2027-04-11")
+  dimmer = lit("2027-03-30", "2027-04-10", 40, 8)
+  expect budget.correct("lyon", dimmer, closing) fails :has_days_left
+  _ = budget.cancel("lyon", closing)
+  expect budget.correct("lyon", dimmer, closing) is none
+  expect budget.entries == [Entry { ..loan, lighting: dimmer }, later]
+}
+
+test "a correction can't be backdated, or name a display that isn't there" {
+  var budget = budget_of(12_000, 365)
+  autumn = past("autumn", lit("2026-10-01", "2026-10-02", 50, 8))
+  expect budget.record(autumn, new_year) is none
+  dark = Lighting { ..autumn.lighting, lux: 0 }
+  expect budget.correct("autumn", dark, date("2026-12-31")) fails Mistake.today_goes_back
+  expect budget.correct("Autumn", dark, new_year) fails :unknown_label
+  expect budget.entries == [autumn]
+}

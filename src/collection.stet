@@ -3,7 +3,7 @@
 // Today only moves forward, so a day that has been lit can never be canceled by backdating.
 import time { Date }
 import ./budget { Budget, Entry, Mistake, Overrun, Refusal, fits, is_worst_overrun }
-import ./light { Allowance, Period, light_on }
+import ./light { Allowance, Lighting, Period, light_on }
 
 // A request that makes no sense for this collection. It changes nothing.
 pub table CollectionMistake | message: Str {
@@ -27,17 +27,22 @@ pub type Collection { pub readonly today: Date, pub readonly budgets: Map<Text, 
     }
   }
 
-  // No method forgets light that has fallen, or promises light that takes a window over.
+  // No method promises light that takes a window over.
   claim every method {
     every name, before in old @budgets {
-      @budgets.get(name) is some(after)
-        and after.remembers(before, @today.day_number())
-        and after.books_safely(before, @today.day_number())
+      @budgets.get(name) is some(after) and after.books_safely(before, @today.day_number())
     }
   }
 
-  // Only canceling drops or alters a display or a loan.
-  claim every method except [cancel] {
+  // Only a correction takes away light that has fallen.
+  claim every method except [correct] {
+    every name, before in old @budgets {
+      @budgets.get(name) is some(after) and after.remembers(before, @today.day_number())
+    }
+  }
+
+  // Only canceling or correcting drops or alters a display or a loan.
+  claim every method except [cancel, correct] {
     every name, before in old @budgets {
       @budgets.get(name) is some(after) and after.keeps_entries(before)
     }
@@ -180,4 +185,28 @@ pub fn Collection.cancel(edit self, object: Str, label: Str) -> Period
 
   edit budget = @budgets.get(object) else fail CollectionMistake.unknown_object
   budget.cancel(label, @today)
+}
+
+// Replaces the dates and lights of a display or loan that has ended, and returns the worst window
+// if it's over the allowance.
+pub fn Collection.correct(edit self, object: Str, label: Str, lighting: Lighting) -> Overrun?
+    fails Mistake | CollectionMistake {
+  spec now = (old @today).day_number()
+  claim succeeds
+    == ((old @budgets).get(object) is some(before)
+      and lighting.period.last < now
+      and before.can_correct(label, now))
+  claim if succeeds {
+    @budgets[object].has_only_corrected((old @budgets)[object], label, lighting)
+  }
+
+  claim if succeeds { @budgets[object].is_verdict(result, lighting.period) }
+  claim if fails { @is_unchanged_from(old self, object) }
+  claim @keeps_others(old self, object)
+
+  // The harm: light is booked or canceled with no check.
+  claim if succeeds { @budgets[object].keeps_future((old @budgets)[object], now) }
+
+  edit budget = @budgets.get(object) else fail CollectionMistake.unknown_object
+  budget.correct(label, lighting, @today)
 }

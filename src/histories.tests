@@ -75,7 +75,10 @@ fn run_in_collection(edit collection: Collection, step: Step, before: Model) -> 
     :act(object, :reserve(request)) =>
       collection.reserve(object.name, entry_for(before.booking(object, request, false)))
     :act(object, :cancel(label)) => return freed(collection.cancel(object.name, label.name))
-    :act(_, :correct(_)) => return :mistake("the library can't correct")
+    :act(object, :correct(request)) => {
+      entry = entry_for(before.booking(object, request, true))
+      return verdict(collection.correct(object.name, entry.label, entry.lighting))
+    }
     :wait(days) => collection.advance_to(days_after(before.today, days))
     :add(object, rule) => collection.add_object(object.name, allowance_for(rule))
   }
@@ -107,7 +110,10 @@ fn run_in_budget(edit budget: Budget, action: Action, today: Date, before: Model
       :done
     }
     :cancel(label) => freed(budget.cancel(label.name, today))
-    :correct(_) => :mistake("the library can't correct")
+    :correct(request) => {
+      entry = entry_for(before.booking(:quilt, request, true))
+      verdict(budget.correct(entry.label, entry.lighting, today))
+    }
   }
 }
 

@@ -2,13 +2,14 @@
 import printf
 import ./budget { Entry, Mistake, Overrun, Refusal }
 import ./collection { Collection, CollectionMistake }
+import ./light { Lighting }
 import ./statement { BadLine, Statement }
 
 pub type Journal {
   collection: Collection? = none,  // The first `today` line makes it.
   pub readonly line_number: Int = 0,
   pub readonly output: Text = "",
-  pub readonly has_overrun: Bool = false,  // A booking was refused, or a record was over.
+  pub readonly has_overrun: Bool = false,  // Some answer named a window that's over.
 }
 
 pub fn Journal.new() -> Journal { Journal {} }
@@ -51,17 +52,26 @@ fn carry_out(edit collection: Collection, next: Statement) -> Answer {
       freed = collection.cancel(object, label)
       Answer { lines: ["canceled {object} {label}, which frees {freed}"] }
     }
+    :correct(object, label, lighting) => correct(edit collection, object, label, lighting)
     :list(object) => list(collection, object)
   }
 }
 
 fn record(edit collection: Collection, object: Str, entry: Entry) -> Answer {
-  name = title(object, entry)
-  worst = collection.record(object, entry) else return Answer { lines: ["recorded {name}"] }
-  Answer {
-    lines: ["recorded {name}, OVER THE ALLOWANCE: {describe(worst, "has")}"],
-    is_overrun: true,
-  }
+  flagged("recorded {title(object, entry)}", collection.record(object, entry))
+}
+
+fn correct(edit collection: Collection, object: Str, label: Str, lighting: Lighting) -> Answer {
+  overrun = collection.correct(object, label, lighting)
+  entry = collection.budget(object).entries.first_where(each => each.label == label)
+    else panic("a corrected entry keeps its label")
+  flagged("corrected {title(object, entry)}", overrun)
+}
+
+// Answers for light that has already fallen, which can be flagged but not refused.
+fn flagged(done: Str, overrun: Overrun?) -> Answer {
+  worst = overrun else return Answer { lines: [done] }
+  Answer { lines: ["{done}, OVER THE ALLOWANCE: {describe(worst, "has")}"], is_overrun: true }
 }
 
 fn reserve(edit collection: Collection, object: Str, entry: Entry) -> Answer {

@@ -10,11 +10,12 @@ pub type Statement =
   | record(object: Text, Entry)
   | reserve(object: Text, Entry)
   | cancel(object: Text, label: Text)
+  | correct(object: Text, label: Text, Lighting)
   | list(object: Text)
 
 pub data BadLine { message: Text }
 
-const entry_form = "OBJECT display|loan LABEL DATE to DATE N lux N hours"
+const lighting_form = "DATE to DATE N lux N hours"
 
 // Returns none for a blank line or a comment.
 pub fn parse(line: Str) -> Statement? {
@@ -36,6 +37,7 @@ pub fn parse(line: Str) -> Statement? {
     ["record", object, ..] => :record(object, parse_entry(keyword, words[2..]))
     ["reserve", object, ..] => :reserve(object, parse_entry(keyword, words[2..]))
     ["cancel", object, label] => :cancel(object, label)
+    ["correct", object, label, ..] => :correct(object, label, parse_lighting(keyword, words[3..]))
     ["list", object] => :list(object)
     else => fail wrong_form(keyword)
   }
@@ -47,10 +49,12 @@ fn wrong_form(keyword: Str) -> BadLine {
   message = match keyword {
     "today" => "expected: today DATE"
     "object" => "expected: object NAME N lux-hours per N days"
-    "record" | "reserve" => "expected: {keyword} {entry_form}"
+    "record" | "reserve" => "expected: {keyword} OBJECT display|loan LABEL {lighting_form}"
     "cancel" => "expected: cancel OBJECT LABEL"
+    "correct" => "expected: correct OBJECT LABEL {lighting_form}"
     "list" => "expected: list OBJECT"
-    else => "expected today, object, record, reserve, cancel or list, but found '{keyword}'"
+    else =>
+      "expected today, object, record, reserve, cancel, correct or list, but found '{keyword}'"
   }
 
   BadLine { message }
@@ -71,20 +75,24 @@ fn parse_allowance(amount: Str, days: Str) -> Allowance {
 fn parse_window_days(word: Str) -> WindowDays? { WindowDays.of(try word.to_int()) }
 
 fn parse_entry(keyword: Str, words: [Str]) -> Entry {
-  [kind, label, first, "to", last, lux, "lux", hours, "hours" | "hour"] =
-    words else fail wrong_form(keyword)
-
+  // The whole form is matched first, so that a line with no kind isn't blamed for its label.
+  [kind, label, _, "to", _, _, "lux", _, "hours" | "hour"] = words else fail wrong_form(keyword)
   Entry {
     kind: Kind.from_name(kind) else fail wrong_word("display or loan", kind),
     label,
-    lighting: Lighting {
-      period: Period.between(parse_date(first), parse_date(last))
-        else fail BadLine { message: "the last day is before the first" },
-      lux: light.read_lux(lux)
-        else fail wrong_word("0 to 92 quadrillion lux, with at most 2 decimal places", lux),
-      hours: light.read_hours(hours)
-        else fail wrong_word("0 to 24 hours, with at most 2 decimal places", hours),
-    },
+    lighting: parse_lighting(keyword, words[2..]),
+  }
+}
+
+fn parse_lighting(keyword: Str, words: [Str]) -> Lighting {
+  [first, "to", last, lux, "lux", hours, "hours" | "hour"] = words else fail wrong_form(keyword)
+  Lighting {
+    period: Period.between(parse_date(first), parse_date(last))
+      else fail BadLine { message: "the last day is before the first" },
+    lux: light.read_lux(lux)
+      else fail wrong_word("0 to 92 quadrillion lux, with at most 2 decimal places", lux),
+    hours: light.read_hours(hours)
+      else fail wrong_word("0 to 24 hours, with at most 2 decimal places", hours),
   }
 }
 

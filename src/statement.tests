@@ -14,16 +14,22 @@ test "each kind of line" {
   expect parse("record {details}") == :record("T.12-1990", loan)
   expect parse("reserve {details}") == :reserve("T.12-1990", loan)
   expect parse("  cancel\tquilt   lyon ") == :cancel("quilt", "lyon")
+  expect parse("correct quilt lyon 2027-03-01 to 2027-03-31 37.5 lux 7.25 hours")
+    == :correct("quilt", "lyon", loan.lighting)
   expect parse("list quilt") == :list("quilt")
   expect parse(each("", " \t", "# list quilt", "  #")) is none
 }
 
 test "a line of the wrong form says what was expected" {
   expect complaint("book quilt")
-    == "expected today, object, record, reserve, cancel or list, but found 'book'"
+    == "expected today, object, record, reserve, cancel, correct or list, but found 'book'"
   expect complaint("today") == "expected: today DATE"
   expect complaint("object quilt 15000 365") == "expected: object NAME N lux-hours per N days"
   expect complaint("cancel quilt") == "expected: cancel OBJECT LABEL"
+  expect complaint(each("correct q", "correct q loan a 2026-03-01 to 2026-03-31 50 lux 8 hours"))
+    == "expected: correct OBJECT LABEL DATE to DATE N lux N hours"
+  expect complaint("record q a 2026-03-01 to 2026-03-31 50 lux 8 hours")
+    == "expected: record OBJECT display|loan LABEL DATE to DATE N lux N hours"
   expect complaint("list quilt now") == "expected: list OBJECT"
   expect complaint(each("reserve", "reserve q loan a 2027-03-01 to 2027-03-31 8 hours 50 lux"))
     == "expected: reserve OBJECT display|loan LABEL DATE to DATE N lux N hours"
