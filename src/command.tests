@@ -26,8 +26,8 @@ fn details(object: Object, booking: Booking) -> Text {
   "{title(object, booking)} {dates_and_light(booking)}"
 }
 
-fn object_line(object: Object, rule: Rule) -> Text {
-  "object {object.name} {decimal(rule.limit(), 4)} lux-hours per {rule.window_days()} days"
+fn rule_line(keyword: Str, object: Object, rule: Rule) -> Text {
+  "{keyword} {object.name} {decimal(rule.limit(), 4)} lux-hours per {rule.window_days()} days"
 }
 
 fn line_for(step: Step, before: Model) -> Text {
@@ -41,8 +41,9 @@ fn line_for(step: Step, before: Model) -> Text {
       booking = before.booking(object, request, true)
       "correct {object.name} {request.label.name} {dates_and_light(booking)}"
     }
+    :act(object, :allow(drawn)) => rule_line("allowance", object, before.new_rule(object, drawn))
     :wait(days) => "today {days_after(before.today, days)}"
-    :add(object, rule) => object_line(object, rule)
+    :add(object, rule) => rule_line("object", object, rule)
   }
 }
 
@@ -72,6 +73,7 @@ fn answers_for(step: Step, outcome: Outcome, before: Model) -> List<Text> {
       overrun = overrun_text(outcome, "has") else return ["corrected {name}"]
       ["corrected {name}, OVER THE ALLOWANCE: {overrun}"]
     }
+    :act(object, :allow(_)) => ["changed the allowance of {object.name}"]
     else => []
   }
 }
@@ -100,7 +102,7 @@ type Script { model: Model, lines: List<Text> = [], expected: CommandResult = Co
 fn Script.new(world: World) -> Script {
   var script = Script { model: Model.new(world) }
   script.lines = ["# Line numbers count these too.", "", "today {script.model.today}"]
-  script.lines += script.model.rules.map((object, rule) => object_line(object, rule))
+  script.lines += script.model.rules.map((object, rule) => rule_line("object", object, rule))
   script
 }
 

@@ -79,6 +79,7 @@ fn run_in_collection(edit collection: Collection, step: Step, before: Model) -> 
       entry = entry_for(before.booking(object, request, true))
       return verdict(collection.correct(object.name, entry.label, entry.lighting))
     }
+    :act(_, :allow(_)) => return :mistake("the library can't change an allowance")
     :wait(days) => collection.advance_to(days_after(before.today, days))
     :add(object, rule) => collection.add_object(object.name, allowance_for(rule))
   }
@@ -95,7 +96,8 @@ test "a Collection agrees with the model" (world: World, steps: List<Step>) {
     expect outcome == model.run(step)
     expect collection.today == model.today
     expect collection.budgets.size == model.rules.size
-    for object, _ in model.rules {
+    for object, rule in model.rules {
+      expect collection.budget(object.name).allowance == allowance_for(rule)
       expect rows_of(collection.budget(object.name), object) == model.rows_of(object)
     }
   }
@@ -114,6 +116,7 @@ fn run_in_budget(edit budget: Budget, action: Action, today: Date, before: Model
       entry = entry_for(before.booking(:quilt, request, true))
       verdict(budget.correct(entry.label, entry.lighting, today))
     }
+    :allow(_) => :mistake("the library can't change an allowance")
   }
 }
 
@@ -127,6 +130,7 @@ test "a lone Budget agrees with the model" (world: World, steps: List<(Wait?, Ac
     outcome = outcome_of(() => run_in_budget(edit budget, action, today, model))
     if expected is :done { expected = model.run(:act(:quilt, action)) }
     expect outcome == expected
+    expect budget.allowance == allowance_for(model.rules[:quilt])
     expect rows_of(budget, :quilt) == model.rows
   }
 }

@@ -43,7 +43,13 @@ pub data Request {
   hours: Small,
 }
 
-pub type Action = record(Request) | reserve(Request) | cancel(Label) | correct(Request)
+pub type Action =
+  | record(Request)
+  | reserve(Request)
+  | cancel(Label)
+  | correct(Request)
+  | allow(Rule)
+
 pub type Step = act(Object, Action) | wait(Wait) | add(Object, Rule)
 
 // A request in full. Its lux and hours are in hundredths.
@@ -82,6 +88,11 @@ pub fn Model.booking(self, object: Object, request: Request, is_past: Bool) -> B
     lux: request.lux * scale.lux,
     hours: request.hours * scale.hours,
   }
+}
+
+// An object keeps its scale, so that its old light often lands near its new limit.
+pub fn Model.new_rule(self, object: Object, drawn: Rule) -> Rule {
+  Rule { ..drawn, scale: @rules.get(object)?.scale else drawn.scale }
 }
 
 pub fn Booking.rows(self, object: Object) -> List<LitDay> {
@@ -167,6 +178,10 @@ pub fn Model.run(edit self, step: Step) -> Outcome {
     :act(object, :reserve(request)) => @book(object, request, false)
     :act(object, :cancel(label)) => @cancel(object, label)
     :act(object, :correct(request)) => @correct(object, request)
+    :act(object, :allow(drawn)) => {
+      @rules[object] = @new_rule(object, drawn)
+      :done
+    }
     :wait(days) if days < 0 => :mistake("today can't move backward")
     :wait(days) => {
       @today = days_after(@today, days)
