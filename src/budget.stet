@@ -39,9 +39,8 @@ pub type Budget {
   }
 
   // These bind any method that's added later, too.
-  claim every method {
-    @allowance == old @allowance and @first_unlit >= old @first_unlit
-  }
+  claim every method { @first_unlit >= old @first_unlit }
+  claim every method except [change_allowance] { @allowance == old @allowance }
   claim every method except [correct] { @remembers(old self, @first_unlit) }
   claim every method { @books_safely(old self, @first_unlit) }
   claim every method except [cancel, correct] { @keeps_entries(old self) }
@@ -347,4 +346,19 @@ pub fn Budget.correct(edit self, label: Str, lighting: Lighting, today: Date) ->
   if lighting.period.last >= @first_unlit { fail Mistake.not_over_yet }
   @entries[at].lighting = lighting
   worst_overrun(@lightings(), lighting.period, @allowance)
+}
+
+// Gives the object a new allowance, by which all of its light is judged from now on, past light
+// too. It's never refused, and every reservation stays.
+pub fn Budget.change_allowance(edit self, allowance: Allowance, today: Date) fails Mistake {
+  spec now = today.day_number()
+  claim @first_unlit == max(old @first_unlit, now)
+  claim succeeds == (now >= old @first_unlit)
+  claim @allowance == if succeeds { allowance } else { old @allowance }
+
+  // The harm: a display or a loan is lost.
+  claim @entries == old @entries
+
+  @advance_to(today)
+  @allowance = allowance
 }

@@ -20,14 +20,14 @@ pub type Collection { pub readonly today: Date, pub readonly budgets: Map<Text, 
   claim every method { @today.day_number() >= (old @today).day_number() }
   claim every method except [advance_to] { @today == old @today }
 
-  // No object is ever dropped, or given another allowance.
-  claim every method {
+  // An object's allowance only changes on request.
+  claim every method except [change_allowance] {
     every name, before in old @budgets {
       @budgets.get(name) is some(after) and after.allowance == before.allowance
     }
   }
 
-  // No method promises light that takes a window over.
+  // No method drops an object, or promises light that takes a window over.
   claim every method {
     every name, before in old @budgets {
       @budgets.get(name) is some(after) and after.books_safely(before, @today.day_number())
@@ -209,4 +209,19 @@ pub fn Collection.correct(edit self, object: Str, label: Str, lighting: Lighting
 
   edit budget = @budgets.get(object) else fail CollectionMistake.unknown_object
   budget.correct(label, lighting, @today)
+}
+
+// Gives an object a new allowance, by which all of its light is judged from now on, past light too.
+pub fn Collection.change_allowance(edit self, object: Str, allowance: Allowance)
+    fails Mistake | CollectionMistake {
+  claim succeeds == (old @budgets).has(object)
+  claim if succeeds { @budgets[object].allowance == allowance }
+  claim if fails { @is_unchanged_from(old self, object) }
+  claim @keeps_others(old self, object)
+
+  // The harm: a display or a loan is lost.
+  claim if succeeds { @budgets[object].entries == (old @budgets)[object].entries }
+
+  edit budget = @budgets.get(object) else fail CollectionMistake.unknown_object
+  budget.change_allowance(allowance, @today)
 }

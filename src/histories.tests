@@ -79,7 +79,8 @@ fn run_in_collection(edit collection: Collection, step: Step, before: Model) -> 
       entry = entry_for(before.booking(object, request, true))
       return verdict(collection.correct(object.name, entry.label, entry.lighting))
     }
-    :act(_, :allow(_)) => return :mistake("the library can't change an allowance")
+    :act(object, :allow(drawn)) =>
+      collection.change_allowance(object.name, allowance_for(before.new_rule(object, drawn)))
     :wait(days) => collection.advance_to(days_after(before.today, days))
     :add(object, rule) => collection.add_object(object.name, allowance_for(rule))
   }
@@ -116,7 +117,10 @@ fn run_in_budget(edit budget: Budget, action: Action, today: Date, before: Model
       entry = entry_for(before.booking(:quilt, request, true))
       verdict(budget.correct(entry.label, entry.lighting, today))
     }
-    :allow(_) => :mistake("the library can't change an allowance")
+    :allow(drawn) => {
+      budget.change_allowance(allowance_for(before.new_rule(:quilt, drawn)), today)
+      :done
+    }
   }
 }
 

@@ -53,6 +53,10 @@ fn carry_out(edit collection: Collection, next: Statement) -> Answer {
       Answer { lines: ["canceled {object} {label}, which frees {freed}"] }
     }
     :correct(object, label, lighting) => correct(edit collection, object, label, lighting)
+    :allowance(object, allowance) => {
+      collection.change_allowance(object, allowance)
+      Answer { lines: ["changed the allowance of {object}"] }
+    }
     :list(object) => list(collection, object)
   }
 }

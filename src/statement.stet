@@ -11,6 +11,7 @@ pub type Statement =
   | reserve(object: Text, Entry)
   | cancel(object: Text, label: Text)
   | correct(object: Text, label: Text, Lighting)
+  | allowance(object: Text, Allowance)
   | list(object: Text)
 
 pub data BadLine { message: Text }
@@ -38,6 +39,8 @@ pub fn parse(line: Str) -> Statement? {
     ["reserve", object, ..] => :reserve(object, parse_entry(keyword, words[2..]))
     ["cancel", object, label] => :cancel(object, label)
     ["correct", object, label, ..] => :correct(object, label, parse_lighting(keyword, words[3..]))
+    ["allowance", object, amount, "lux-hours", "per", days, "days" | "day"] =>
+      :allowance(object, parse_allowance(amount, days))
     ["list", object] => :list(object)
     else => fail wrong_form(keyword)
   }
@@ -52,9 +55,9 @@ fn wrong_form(keyword: Str) -> BadLine {
     "record" | "reserve" => "expected: {keyword} OBJECT display|loan LABEL {lighting_form}"
     "cancel" => "expected: cancel OBJECT LABEL"
     "correct" => "expected: correct OBJECT LABEL {lighting_form}"
+    "allowance" => "expected: allowance OBJECT N lux-hours per N days"
     "list" => "expected: list OBJECT"
-    else =>
-      "expected today, object, record, reserve, cancel, correct or list, but found '{keyword}'"
+    else => "expected today, object, record, reserve, cancel, correct, allowance or list, but found '{keyword}'"
   }
 
   BadLine { message }

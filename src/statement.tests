@@ -16,13 +16,15 @@ test "each kind of line" {
   expect parse("  cancel\tquilt   lyon ") == :cancel("quilt", "lyon")
   expect parse("correct quilt lyon 2027-03-01 to 2027-03-31 37.5 lux 7.25 hours")
     == :correct("quilt", "lyon", loan.lighting)
+  expect parse("allowance quilt 0.0001 lux-hours per 1 day")
+    == :allowance("quilt", Allowance { lux_hours: 0.0001, window_days: 1 })
   expect parse("list quilt") == :list("quilt")
   expect parse(each("", " \t", "# list quilt", "  #")) is none
 }
 
 test "a line of the wrong form says what was expected" {
   expect complaint("book quilt")
-    == "expected today, object, record, reserve, cancel, correct or list, but found 'book'"
+    == "expected today, object, record, reserve, cancel, correct, allowance or list, but found 'book'"
   expect complaint("today") == "expected: today DATE"
   expect complaint("object quilt 15000 365") == "expected: object NAME N lux-hours per N days"
   expect complaint("cancel quilt") == "expected: cancel OBJECT LABEL"
@@ -30,6 +32,7 @@ test "a line of the wrong form says what was expected" {
     == "expected: correct OBJECT LABEL DATE to DATE N lux N hours"
   expect complaint("record q a 2026-03-01 to 2026-03-31 50 lux 8 hours")
     == "expected: record OBJECT display|loan LABEL DATE to DATE N lux N hours"
+  expect complaint("allowance quilt 15000") == "expected: allowance OBJECT N lux-hours per N days"
   expect complaint("list quilt now") == "expected: list OBJECT"
   expect complaint(each("reserve", "reserve q loan a 2027-03-01 to 2027-03-31 8 hours 50 lux"))
     == "expected: reserve OBJECT display|loan LABEL DATE to DATE N lux N hours"
@@ -56,13 +59,14 @@ test "a number that's out of range or too fine is rejected, and never rounded" {
       == "expected 0 to 24 hours, with at most 2 decimal places, but found '{hours}'"
   }
 
+  keyword = each("object", "allowance")
   for amount in ["-1", "0.00001", "1000000000000000"] {
-    expect complaint("object q {amount} lux-hours per 1 day")
+    expect complaint("{keyword} q {amount} lux-hours per 1 day")
       == "expected 0 to 922 trillion lux-hours, with at most 4 decimal places, but found '{amount}'"
   }
 
   for days in ["0", "1.5", "3652426"] {
-    expect complaint("object q 1 lux-hours per {days} days")
+    expect complaint("{keyword} q 1 lux-hours per {days} days")
       == "expected 1 to 3652425 days, but found '{days}'"
   }
 }
