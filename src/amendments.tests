@@ -118,3 +118,51 @@ test "a new window length flags no window that's wholly past, and changes no oth
     """
   expect_run(input, CommandResult { stdout })
 }
+
+test "a late record names the promised loan that it puts over" with scenarios {
+  input = """
+    today 2027-01-06
+    object quilt 15000 lux-hours per 365 days
+    record quilt display old 2025-12-01 to 2025-12-30 50 lux 8 hours
+    reserve quilt loan lyon 2027-03-01 to 2027-03-30 50 lux 8 hours
+    record quilt display autumn 2026-10-01 to 2026-10-20 50 lux 8 hours
+    """
+  stdout = """
+    line 3: recorded quilt display old
+    line 4: reserved quilt loan lyon
+    line 5: recorded quilt display autumn, OVER THE ALLOWANCE: 2025-10-21 to 2026-10-20 has 20,000 lux-hours, 5,000 too many
+    line 5: AT RISK quilt loan lyon: 2026-03-31 to 2027-03-30 would have 20,000 lux-hours, 5,000 too many
+
+    """
+  expect_run(input, CommandResult { exit_code: 1, stdout })
+}
+
+test "a correction and a new allowance name what's at risk, but not what's on the limit"
+    with scenarios {
+  input = """
+    today 2027-01-06
+    object silk 4000 lux-hours per 30 days
+    reserve silk loan oslo 2027-01-10 to 2027-01-14 50 lux 8 hours
+    reserve silk loan rome 2027-02-01 to 2027-02-02 50 lux 8 hours
+    reserve silk display hall 2027-01-19 to 2027-01-21 50 lux 8 hours
+    reserve silk display march 2027-03-10 to 2027-03-19 50 lux 8 hours
+    today 2027-01-20
+    correct silk oslo 2027-01-10 to 2027-01-14 52.5 lux 8 hours
+    cancel silk rome
+    allowance silk 3999.5 lux-hours per 30 days
+    """
+  stdout = """
+    line 3: reserved silk loan oslo
+    line 4: reserved silk loan rome
+    line 5: reserved silk display hall
+    line 6: reserved silk display march
+    line 8: corrected silk loan oslo, OVER THE ALLOWANCE: 2027-01-04 to 2027-02-02 has 4,100 lux-hours, 100 too many
+    line 8: AT RISK silk display hall: 2027-01-04 to 2027-02-02 would have 4,100 lux-hours, 100 too many
+    line 8: AT RISK silk loan rome: 2027-01-04 to 2027-02-02 would have 4,100 lux-hours, 100 too many
+    line 9: canceled silk rome, which frees 2027-02-01 to 2027-02-02
+    line 10: changed the allowance of silk
+    line 10: AT RISK silk display march: 2027-02-18 to 2027-03-19 would have 4,000 lux-hours, 0.5 too many
+
+    """
+  expect_run(input, CommandResult { exit_code: 1, stdout })
+}
