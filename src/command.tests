@@ -2,7 +2,7 @@
 // and its exit code with the model's.
 import server/scenarios { CommandResult, run_command }
 import ./main
-import ./model { Booking, LitDay, Model, Object, Outcome, Rule, Step, World, days_after }
+import ./model { Booking, Model, Object, Outcome, Rule, Step, World, days_after }
 
 // Writes a count of hundredths or ten-thousandths, with no trailing zeros.
 fn decimal(units: Int, places: Size, has_commas: Bool = false) -> Text {
@@ -78,22 +78,17 @@ fn answers_for(step: Step, outcome: Outcome, before: Model) -> List<Text> {
   }
 }
 
-// Describes each label's rows, by their first day, and then in the order that they were booked.
-fn listing(object: Object, rows: [LitDay]) -> List<Text> {
-  if rows.is_empty() { return ["{object.name} has no displays or loans"] }
-  firsts =
-    rows.filter(row => not rows.any(other => other.label == row.label and other.date < row.date))
-  firsts.sorted_by(row => row.date).map(row => {
-    last = days_after(row.date, rows.count(other => other.label == row.label) - 1)
-    details(object, Booking {
-      label: row.label,
-      is_loan: row.is_loan,
-      first: row.date,
-      last,
-      lux: row.lux,
-      hours: row.hours,
-    })
+fn warnings_for(step: Step, after: Model) -> List<Text> {
+  :act(object, :record(_) | :correct(_) | :allow(_)) = step else return []
+  after.at_risk(object).map(((booking, outcome)) => {
+    overrun = overrun_text(outcome, "would have") else panic("what's at risk is over")
+    "AT RISK {title(object, booking)}: {overrun}"
   })
+}
+
+fn listing(object: Object, bookings: [Booking]) -> List<Text> {
+  if bookings.is_empty() { return ["{object.name} has no displays or loans"] }
+  bookings.map(booking => details(object, booking))
 }
 
 // A file, and what the command should do with it.
@@ -116,14 +111,15 @@ fn Script.add(edit self, step: Step) -> (Text, Text)? {
   before = copy @model
   outcome = @model.run(step)
   if outcome is :mistake(message) { return (line_for(step, before), message) }
-  if outcome is :over(_, _, _, _) { @expected.exit_code = 1 }
-  @write(line_for(step, before), answers_for(step, outcome, before))
+  warnings = warnings_for(step, @model)
+  if outcome is :over(_, _, _, _) or not warnings.is_empty() { @expected.exit_code = 1 }
+  @write(line_for(step, before), answers_for(step, outcome, before) + warnings)
   none
 }
 
 fn Script.list_objects(edit self) {
   for object in @model.rules.keys() {
-    @write("list {object.name}", listing(object, @model.rows_of(object)))
+    @write("list {object.name}", listing(object, @model.bookings_of(object)))
   }
 }
 

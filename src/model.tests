@@ -105,6 +105,23 @@ pub fn Model.rows_of(self, object: Object) -> List<LitDay> {
   @rows.filter(row => row.object == object)
 }
 
+// Gathers each label's rows, by their first day, and then in the order that they were booked.
+pub fn Model.bookings_of(self, object: Object) -> List<Booking> {
+  rows = @rows_of(object)
+  firsts =
+    rows.filter(row => not rows.any(other => other.label == row.label and other.date < row.date))
+  firsts.sorted_by(row => row.date).map(row => {
+    Booking {
+      label: row.label,
+      is_loan: row.is_loan,
+      first: row.date,
+      last: days_after(row.date, rows.count(other => other.label == row.label) - 1),
+      lux: row.lux,
+      hours: row.hours,
+    }
+  })
+}
+
 // Adds up every window that touches the booking, and returns the first of the worst.
 fn verdict(rule: Rule, rows: [LitDay], booking: Booking) -> Outcome {
   var outcome = Outcome.done, most = rule.limit()
@@ -119,6 +136,16 @@ fn verdict(rule: Rule, rows: [LitDay], booking: Booking) -> Outcome {
   }
 
   outcome
+}
+
+// Judges each booking's days from today on, and returns those that touch a window that's over.
+pub fn Model.at_risk(self, object: Object) -> List<(Booking, Outcome)> {
+  @bookings_of(object).filter_map(booking => {
+    if booking.last < @today { return none }
+    remaining = Booking { ..booking, first: max(booking.first, @today) }
+    outcome = verdict(@rules[object], @rows_of(object), remaining)
+    if outcome is :done { none } else { (booking, outcome) }
+  })
 }
 
 fn Model.book(edit self, object: Object, request: Request, is_past: Bool) -> Outcome {
