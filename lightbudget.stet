@@ -16,6 +16,7 @@ pub type Kind = budget.Kind
 pub type Mistake = budget.Mistake
 pub type Overrun = budget.Overrun
 pub type Refusal = budget.Refusal
+pub type Risk = budget.Risk
 
 pub type Window = windows.Window
 

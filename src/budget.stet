@@ -28,6 +28,9 @@ pub table Mistake | message: Str {
 // A reservation that would go over the allowance. It changes no entry.
 pub data Refusal { worst: Overrun }
 
+// A reservation whose days from today on touch a window that's over, and the worst such window.
+pub data Risk { entry: Entry, worst: Overrun }
+
 pub type Budget {
   pub readonly allowance: Allowance,
   pub readonly entries: List<Entry>,
@@ -361,4 +364,51 @@ pub fn Budget.change_allowance(edit self, allowance: Allowance, today: Date) fai
 
   @advance_to(today)
   @allowance = allowance
+}
+
+// Whether `risks` is just the entries whose days from day `now` on touch a window that's over, each
+// with the worst such window.
+pub spec fn Budget.has_risks(self, risks: [Risk], now: DayNumber) -> Bool {
+  every risk in risks {
+    @entries.has(risk.entry)
+      and risk.entry.lighting.period.last >= now
+      and @is_verdict(risk.worst, risk.entry.lighting.period.rest_from(now))
+  }
+    and every entry in @entries {
+      entry.lighting.period.last < now
+        or @is_verdict(none, entry.lighting.period.rest_from(now))
+        or any risk in risks { risk.entry == entry }
+    }
+}
+
+// Returns the reservations at risk, by their first day, and then in the order that they were
+// booked. Ask after a record, a correction or a new allowance. Asking doesn't move the budget's
+// date.
+pub fn Budget.at_risk(self, today: Date) -> List<Risk> fails Mistake {
+  spec now = today.day_number()
+  claim succeeds == (now >= @first_unlit)
+  claim if succeeds { @has_risks(result, now) }
+
+  // The harm: a promised day is in a window that's over, and nobody is told.
+  claim if succeeds {
+    every entry in @entries {
+      every day in max(entry.lighting.period.first, now)..entry.lighting.period.last + 1 {
+        every start in day - @allowance.window_days + 1..day + 1 {
+          @light_at(start) <= @allowance.lux_hours.units
+            or any risk in result { risk.entry == entry }
+        }
+      }
+    }
+  }
+
+  first_unlit = today.day_number()
+  if first_unlit < @first_unlit { fail Mistake.today_goes_back }
+  reservations = @entries
+    .filter(entry => entry.lighting.period.last >= first_unlit)
+    .sorted_by(entry => entry.lighting.period.first)
+  lightings = @lightings()
+  reservations.filter_map(entry => {
+    worst = try worst_overrun(lightings, entry.lighting.period.rest_from(first_unlit), @allowance)
+    Risk { entry, worst }
+  })
 }

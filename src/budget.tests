@@ -185,3 +185,23 @@ test "a correction can't be backdated, or name a display that isn't there" {
   expect budget.correct("Autumn", dark, new_year) fails :unknown_label
   expect budget.entries == [autumn]
 }
+
+fn Budget.warnings(self, today: Str) -> List<Text> {
+  @at_risk(date(today)).map(risk => "{risk.entry.label}: {risk.worst.summary()}")
+}
+
+test "a running display is at risk only for its remaining days, and is listed by its first" {
+  var budget = budget_of(12_000, 3)
+  expect budget.book("second", lit("2027-01-02", "2027-01-09", 10, 1)) == "reserved"
+  expect budget.book("first", lit("2027-01-01", "2027-01-09", 0, 0)) == "reserved"
+  expect budget.book("gala", lit("2027-01-03", "2027-01-03", 100, 1)) == "reserved"
+  budget.change_allowance(Allowance { lux_hours: 30, window_days: 3 }, date("2027-01-05"))
+
+  window = "2027-01-03 to 2027-01-05 over by 100"
+  expect budget.warnings("2027-01-05") == ["first: {window}", "second: {window}"]
+  expect budget.warnings("2027-01-06").is_empty()
+
+  // Asking about a later day didn't move the date, but an earlier one is a mistake.
+  expect budget.warnings("2027-01-05").size == 2
+  expect budget.warnings("2027-01-04") fails Mistake.today_goes_back
+}

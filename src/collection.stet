@@ -2,7 +2,7 @@
 //
 // Today only moves forward, so a day that has been lit can never be canceled by backdating.
 import time { Date }
-import ./budget { Budget, Entry, Mistake, Overrun, Refusal, fits, is_worst_overrun }
+import ./budget { Budget, Entry, Mistake, Overrun, Refusal, Risk, fits, is_worst_overrun }
 import ./light { Allowance, Lighting, Period, light_on }
 
 // A request that makes no sense for this collection. It changes nothing.
@@ -224,4 +224,13 @@ pub fn Collection.change_allowance(edit self, object: Str, allowance: Allowance)
 
   edit budget = @budgets.get(object) else fail CollectionMistake.unknown_object
   budget.change_allowance(allowance, @today)
+}
+
+// Returns an object's reservations at risk, by their first day, and then in the order that they
+// were booked. Ask after a record, a correction or a new allowance.
+pub fn Collection.at_risk(self, object: Str) -> List<Risk> fails Mistake | CollectionMistake {
+  claim succeeds == @budgets.has(object)
+  claim if succeeds { @budgets[object].has_risks(result, @today.day_number()) }
+
+  @budget(object).at_risk(@today)
 }

@@ -1,6 +1,6 @@
 // Compares the library with the model, on generated histories.
 import time { Date }
-import ./budget { Budget, Entry, Mistake, Overrun, Refusal }
+import ./budget { Budget, Entry, Mistake, Overrun, Refusal, Risk }
 import ./collection { Collection, CollectionMistake }
 import ./light {
   Allowance, AnyHours, AnyLux, AnyLuxHours, DailyHours, Lighting, Lux, LuxHours, Period,
@@ -54,6 +54,11 @@ fn verdict(overrun: Overrun?) -> Outcome {
   :over(first_of(dates), last_of(dates), Int(worst.window.exposure.units), Int(worst.excess.units))
 }
 
+fn expect_risks(risks: [Risk], expected: [(Booking, Outcome)]) {
+  expect risks.map(risk => (risk.entry, verdict(risk.worst)))
+    == expected.map(((booking, outcome)) => (entry_for(booking), outcome))
+}
+
 fn freed(period: Period) -> Outcome { :freed(first_of(period), last_of(period)) }
 
 fn outcome_of(call: fn() -> Outcome fails Refusal | Mistake | CollectionMistake) -> Outcome {
@@ -100,6 +105,7 @@ test "a Collection agrees with the model" (world: World, steps: List<Step>) {
     for object, rule in model.rules {
       expect collection.budget(object.name).allowance == allowance_for(rule)
       expect rows_of(collection.budget(object.name), object) == model.rows_of(object)
+      expect_risks(collection.at_risk(object.name), model.at_risk(object))
     }
   }
 }
@@ -136,5 +142,6 @@ test "a lone Budget agrees with the model" (world: World, steps: List<(Wait?, Ac
     expect outcome == expected
     expect budget.allowance == allowance_for(model.rules[:quilt])
     expect rows_of(budget, :quilt) == model.rows
+    expect_risks(budget.at_risk(model.today), model.at_risk(:quilt))
   }
 }

@@ -55,27 +55,38 @@ fn carry_out(edit collection: Collection, next: Statement) -> Answer {
     :correct(object, label, lighting) => correct(edit collection, object, label, lighting)
     :allowance(object, allowance) => {
       collection.change_allowance(object, allowance)
-      Answer { lines: ["changed the allowance of {object}"] }
+      Answer { lines: ["changed the allowance of {object}"] }.with_risks(collection, object)
     }
     :list(object) => list(collection, object)
   }
 }
 
 fn record(edit collection: Collection, object: Str, entry: Entry) -> Answer {
-  flagged("recorded {title(object, entry)}", collection.record(object, entry))
+  overrun = collection.record(object, entry)
+  flagged("recorded {title(object, entry)}", overrun).with_risks(collection, object)
 }
 
 fn correct(edit collection: Collection, object: Str, label: Str, lighting: Lighting) -> Answer {
   overrun = collection.correct(object, label, lighting)
   entry = collection.budget(object).entries.first_where(each => each.label == label)
     else panic("a corrected entry keeps its label")
-  flagged("corrected {title(object, entry)}", overrun)
+  flagged("corrected {title(object, entry)}", overrun).with_risks(collection, object)
 }
 
 // Answers for light that has already fallen, which can be flagged but not refused.
 fn flagged(done: Str, overrun: Overrun?) -> Answer {
   worst = overrun else return Answer { lines: [done] }
   Answer { lines: ["{done}, OVER THE ALLOWANCE: {describe(worst, "has")}"], is_overrun: true }
+}
+
+// Adds a line for each of the object's reservations that's at risk.
+fn Answer.with_risks(take self, collection: Collection, object: Str) -> Answer {
+  for risk in collection.at_risk(object) {
+    @lines.push("AT RISK {title(object, risk.entry)}: {describe(risk.worst, "would have")}")
+    @is_overrun = true
+  }
+
+  self
 }
 
 fn reserve(edit collection: Collection, object: Str, entry: Entry) -> Answer {

@@ -74,6 +74,16 @@ pub fn Period.between(first: Date, last: Date) -> Period? {
   Period { first: first.day_number(), last: last.day_number() }
 }
 
+// Returns the period's days from `day` on.
+pub fn Period.rest_from(self, day: DayNumber) -> Period {
+  require day <= @last
+  claim every date: Date {
+    result.has(date) == (@has(date) and date.day_number() >= day)
+  }
+
+  Period { first: max(@first, day), last: @last }
+}
+
 pub Period is Shown {
   fn text(self) -> Text {
     "{Date.from_day_number(@first)} to {Date.from_day_number(@last)}"

@@ -1,7 +1,7 @@
 // Uses the library from outside, so it sees only what another project would.
 import time { Date }
 import lightbudget {
-  Allowance, Budget, Collection, CollectionMistake, Entry, Lighting, Mistake, Period, Refusal,
+  Allowance, Budget, Collection, CollectionMistake, Entry, Lighting, Mistake, Period, Refusal, Risk,
 }
 
 const today = Date { year: 2027, month: 1, day: 6 }
@@ -33,4 +33,22 @@ test "another project can keep a lone Budget" {
   expect budget.entries == [loan]
   expect budget.cancel("lyon", today) == loan.lighting.period
   expect budget.record(loan, today) fails Mistake.not_over_yet
+}
+
+test "another project can correct the past, change an allowance and ask what's at risk" {
+  var museum = Collection.new(today)
+  museum.add_object("quilt", yearly)
+  loan = loan_until(Date { year: 2027, month: 3, day: 10 })
+  museum.reserve("quilt", loan)
+
+  eve = Date { year: 2026, month: 12, day: 31 }
+  period = Period.between(eve, eve) else panic("those dates are in order")
+  gala = Entry { label: "gala", kind: :display, lighting: Lighting { period, lux: 150, hours: 8 } }
+  expect museum.record("quilt", gala) is none
+  expect museum.correct("quilt", "gala", Lighting { ..gala.lighting, lux: 1500 }) is not none
+  risks: List<Risk> = museum.at_risk("quilt")
+  expect risks.map(risk => (risk.entry, "{risk.worst.excess}")) == [(loan, "1,000")]
+
+  museum.change_allowance("quilt", Allowance { ..yearly, lux_hours: 16_000 })
+  expect museum.at_risk("quilt").is_empty()
 }
