@@ -6,6 +6,7 @@ import ./src/budget
 import ./src/collection
 import ./src/light
 import ./src/windows
+import ./src/overruns
 
 pub type Collection = collection.Collection
 pub type CollectionMistake = collection.CollectionMistake
@@ -14,10 +15,10 @@ pub type Budget = budget.Budget
 pub type Entry = budget.Entry
 pub type Kind = budget.Kind
 pub type Mistake = budget.Mistake
-pub type Overrun = budget.Overrun
 pub type Refusal = budget.Refusal
 pub type Risk = budget.Risk
 
+pub type Overrun = overruns.Overrun
 pub type Window = windows.Window
 
 pub type Allowance = light.Allowance

@@ -3,16 +3,13 @@
 // `today` is always the first day whose lights haven't been on yet. A budget remembers the
 // latest that it was given, so a day that has been lit can never be canceled by backdating.
 import time { Date, DayNumber }
-import ./light { Allowance, Exposure, Lighting, Period, light_from, light_in, light_on, touches }
-import ./windows { Window, is_worst, worst_window }
+import ./light { Allowance, Lighting, Period, light_from, light_in, light_on }
+import ./overruns { Overrun, fits, is_worst_overrun, worst_overrun }
 
 pub type Kind = display | loan
 
 // A display or a loan. Its label tells it from the object's others.
 pub data Entry { label: Text, kind: Kind, lighting: Lighting }
-
-// A window that's over the allowance, and by how much.
-pub data Overrun { window: Window, excess: Exposure }
 
 // A request that makes no sense, whatever the light. It changes no entry.
 pub table Mistake | message: Str {
@@ -114,43 +111,12 @@ pub spec fn Budget.books_safely(self, before: Budget, now: Int) -> Bool {
   }
 }
 
-// Whether every window that touches `period` is within the allowance.
-pub spec fn fits(lightings: [Lighting], period: Period, allowance: Allowance) -> Bool {
-  every start: Int {
-    if touches(period, start, allowance.window_days) {
-      light_in(lightings, start, allowance.window_days) <= allowance.lux_hours.units
-    }
-  }
-}
-
-// Whether `overrun` is the worst window that touches `period`, with its exact excess.
-pub spec fn is_worst_overrun(
-  overrun: Overrun,
-  lightings: [Lighting],
-  period: Period,
-  allowance: Allowance,
-) -> Bool {
-  is_worst(overrun.window, lightings, period, allowance.window_days)
-    and overrun.excess.units == overrun.window.exposure.units - allowance.lux_hours.units
-    and overrun.excess.units > 0
-}
-
 // Whether `answer` is the worst window that touches `period`, or none if they all fit.
 pub spec fn Budget.is_verdict(self, answer: Overrun?, period: Period) -> Bool {
   match answer {
     none => fits(@lightings(), period, @allowance)
     some(overrun) => is_worst_overrun(overrun, @lightings(), period, @allowance)
   }
-}
-
-// Returns the worst window that touches `period`, or none if they're all within the allowance.
-fn worst_overrun(lightings: [Lighting], period: Period, allowance: Allowance) -> Overrun? {
-  claim (result is none) == fits(lightings, period, allowance)
-  claim if result is some(overrun) { is_worst_overrun(overrun, lightings, period, allowance) }
-
-  window = worst_window(lightings, period, allowance.window_days)
-  excess = window.exposure.units - i128(allowance.lux_hours.units)
-  if excess > 0 { Overrun { window, excess: Exposure { units: excess } } } else { none }
 }
 
 // Returns the worst window that `lighting` would touch if it were added, or none if they'd all be

@@ -7,13 +7,13 @@ fn budget_of(lux_hours: LuxHours, window_days: WindowDays) -> Budget {
   Budget.new(Allowance { lux_hours, window_days })
 }
 
-fn Overrun.summary(self) -> Text { "{@window.period()} over by {@excess}" }
+fn summary(worst: Overrun) -> Text { "{worst.window.period()} over by {worst.excess}" }
 
 // Reserves a display, and says how that went.
 fn Budget.book(edit self, label: Str, lighting: Lighting, today: Date = new_year) -> Text {
   @reserve(Entry { label, kind: :display, lighting }, today) catch e {
     return match e {
-      Refusal(refusal) => refusal.worst.summary()
+      Refusal(refusal) => summary(refusal.worst)
       Mistake(mistake) => mistake.name
     }
   }
@@ -81,7 +81,7 @@ test "a past display counts against a booking for its days inside the window" {
 test "a past display that's over the allowance is recorded, and blocks only its own windows" {
   var budget = budget_of(1000, 30)
   overrun = budget.record(past("sunny", lit("2026-12-31", "2026-12-31", 500, 8)), new_year)
-  expect overrun?.summary() == "2026-12-02 to 2026-12-31 over by 3,000"
+  expect overrun.map(summary) == "2026-12-02 to 2026-12-31 over by 3,000"
   expect budget.book("dark", lit("2027-01-29", "2027-01-29", 0, 0))
     == "2026-12-31 to 2027-01-29 over by 3,000"
   expect budget.book("later", lit("2027-01-30", "2027-01-30", 50, 8)) == "reserved"
@@ -91,7 +91,7 @@ test "a late record that puts a reservation over says so, and keeps the reservat
   var budget = budget_of(1000, 30)
   expect budget.book("winter", lit("2027-01-05", "2027-01-06", 50, 8)) == "reserved"
   overrun = budget.record(past("forgotten", lit("2026-12-20", "2026-12-20", 50, 8)), new_year)
-  expect overrun?.summary() == "2026-12-08 to 2027-01-06 over by 200"
+  expect overrun.map(summary) == "2026-12-08 to 2027-01-06 over by 200"
   expect budget.entries.map(entry => entry.label) == ["winter", "forgotten"]
 }
 
@@ -187,7 +187,7 @@ test "a correction can't be backdated, or name a display that isn't there" {
 }
 
 fn Budget.warnings(self, today: Str) -> List<Text> {
-  @at_risk(date(today)).map(risk => "{risk.entry.label}: {risk.worst.summary()}")
+  @at_risk(date(today)).map(risk => "{risk.entry.label}: {summary(risk.worst)}")
 }
 
 test "a running display is at risk only for its remaining days, and is listed by its first" {

@@ -2,8 +2,9 @@
 //
 // Today only moves forward, so a day that has been lit can never be canceled by backdating.
 import time { Date }
-import ./budget { Budget, Entry, Mistake, Overrun, Refusal, Risk, fits, is_worst_overrun }
+import ./budget { Budget, Entry, Mistake, Refusal, Risk }
 import ./light { Allowance, Lighting, Period, light_on }
+import ./overruns { Overrun, fits, is_worst_overrun }
 
 // A request that makes no sense for this collection. It changes nothing.
 pub table CollectionMistake | message: Str {

@@ -1,6 +1,6 @@
 // Compares the library with the model, on generated histories.
 import time { Date }
-import ./budget { Budget, Entry, Mistake, Overrun, Refusal, Risk }
+import ./budget { Budget, Entry, Mistake, Refusal, Risk }
 import ./collection { Collection, CollectionMistake }
 import ./light {
   Allowance, AnyHours, AnyLux, AnyLuxHours, DailyHours, Lighting, Lux, LuxHours, Period,
@@ -8,6 +8,7 @@ import ./light {
 import ./model {
   Action, Booking, Label, LitDay, Model, Object, Outcome, Rule, Step, Wait, World, days_after,
 }
+import ./overruns { Overrun }
 
 fn allowance_for(rule: Rule) -> Allowance {
   Allowance {

@@ -1,8 +1,9 @@
 // Carries out a budget file's lines in order, and words the answer to each.
 import printf
-import ./budget { Entry, Mistake, Overrun, Refusal }
+import ./budget { Entry, Mistake, Refusal }
 import ./collection { Collection, CollectionMistake }
 import ./light { Lighting }
+import ./overruns { Overrun }
 import ./statement { BadLine, Statement }
 
 pub type Journal {
