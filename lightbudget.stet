@@ -5,8 +5,8 @@ pub module
 import ./src/budget
 import ./src/collection
 import ./src/light
-import ./src/windows
 import ./src/overruns
+import ./src/windows
 
 pub type Collection = collection.Collection
 pub type CollectionMistake = collection.CollectionMistake

@@ -4,7 +4,7 @@
 // latest that it was given, so a day that has been lit can never be canceled by backdating.
 import time { Date, DayNumber }
 import ./light { Allowance, Lighting, Period, light_from, light_in, light_on }
-import ./overruns { Overrun, fits, is_worst_overrun, worst_overrun }
+import ./overruns { Overrun, fits, is_worst_overrun, worst_overrun, worst_overruns }
 
 pub type Kind = display | loan
 
@@ -372,9 +372,18 @@ pub fn Budget.at_risk(self, today: Date) -> List<Risk> fails Mistake {
   reservations = @entries
     .filter(entry => entry.lighting.period.last >= first_unlit)
     .sorted_by(entry => entry.lighting.period.first)
-  lightings = @lightings()
-  reservations.filter_map(entry => {
-    worst = try worst_overrun(lightings, entry.lighting.period.rest_from(first_unlit), @allowance)
-    Risk { entry, worst }
-  })
+  if reservations.is_empty() { return [] }
+
+  remaining = reservations.map(entry => entry.lighting.period.rest_from(first_unlit))
+  verdicts = worst_overruns(@lightings(), remaining, @allowance)
+  var risks = List<Risk>()
+  for at, overrun in verdicts {
+    invariant every i in 0..at {
+      verdicts[i] is none or any risk in risks { risk.entry == reservations[i] }
+    }
+
+    if overrun is some(worst) { risks.push(Risk { entry: reservations[at], worst }) }
+  }
+
+  risks
 }

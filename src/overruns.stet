@@ -35,3 +35,61 @@ pub fn worst_overrun(lightings: [Lighting], period: Period, allowance: Allowance
   excess = window.exposure.units - i128(allowance.lux_hours.units)
   if excess > 0 { Overrun { window, excess: Exposure { units: excess } } } else { none }
 }
+
+// Returns each period's worst window, or none if it fits. Any order gives the same answers, but
+// it's fastest if the periods are in order of their first days.
+//
+// One search across all of their days usually settles them all. If it doesn't, each half is tried.
+pub fn worst_overruns(
+  lightings: [Lighting],
+  periods: [Period],
+  allowance: Allowance,
+) -> List<Overrun?> {
+  claim result.size == periods.size
+  claim every i, period in periods {
+    match result[i] {
+      none => fits(lightings, period, allowance)
+      some(overrun) => is_worst_overrun(overrun, lightings, period, allowance)
+    }
+  }
+
+  if periods.is_empty() { return [] }
+
+  // A gap this long would take more time to cross than a second search takes to begin.
+  if not has_gap(periods, allowance.window_days + lightings.size) {
+    worst =
+      worst_overrun(lightings, span(periods), allowance) else return List.filled(periods.size, none)
+    if periods.all(period => shares_a_day(worst.window, period)) {
+      return List.filled(periods.size, some(worst))
+    }
+  }
+
+  half = periods.size / 2
+  worst_overruns(lightings, periods[..half], allowance)
+    + worst_overruns(lightings, periods[half..], allowance)
+}
+
+fn shares_a_day(window: Window, period: Period) -> Bool {
+  window.start <= period.last and period.first < window.start + window.days
+}
+
+fn has_gap(periods: [Period], days: Int) -> Bool {
+  for i in 1..periods.size {
+    if periods[i].first - periods[i - 1].last > days { return true }
+  }
+
+  false
+}
+
+// Returns the days from the earliest of these to the latest.
+fn span(periods: [Period]) -> Period {
+  require not periods.is_empty()
+  claim every period in periods { result.first <= period.first and period.last <= result.last }
+
+  var all = periods[0]
+  for period in periods {
+    all = Period { first: min(all.first, period.first), last: max(all.last, period.last) }
+  }
+
+  all
+}

@@ -50,3 +50,20 @@ awk 'BEGIN {
 }' > in
 expect_ending 1 "line 8403: REFUSED quilt display more: 1927-02-01 to 2027-01-06 would have\
  3,360,001 lux-hours, 1 too many"
+
+# 2,000 one-day loans, one more at the end of the calendar, and then 2,000 records, each of which
+# has to look at every loan. A last allowance, with the longest window, puts them all at risk.
+awk 'BEGIN {
+  print "today 2027-01-06"
+  print "object quilt 2000000 lux-hours per 3650 days"
+  print "reserve quilt loan last 9999-12-31 to 9999-12-31 50 lux 8 hours"
+  for (i = 0; i < 4000; i++) {
+    year = (i < 2000 ? 2028 : 2000) + int(i / 250)
+    date = sprintf("%d-%02d-%02d", year, 1 + int(i / 25) % 10, 1 + i % 25)
+    print (i < 2000 ? "reserve" : "record") " quilt loan " date " " date " to " date " 50 lux 8 hours"
+  }
+  print "allowance quilt 1600399 lux-hours per 3652425 days"
+}' > in
+expect_ending 1 "line 4004: AT RISK quilt loan last: 0000-01-01 to 9999-12-31 would have\
+ 1,600,400 lux-hours, 1 too many"
+[ "$(grep -c 'AT RISK' out)" = 2001 ]
