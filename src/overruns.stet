@@ -57,8 +57,9 @@ pub fn worst_overruns(
 
   // A gap this long would take more time to cross than a second search takes to begin.
   if not has_gap(periods, allowance.window_days + lightings.size) {
-    worst =
-      worst_overrun(lightings, span(periods), allowance) else return List.filled(periods.size, none)
+    days = until_last_opening(span(periods), lightings)
+    proof windows.only_fades(lightings, days.last, allowance.window_days)
+    worst = worst_overrun(lightings, days, allowance) else return List.filled(periods.size, none)
     if periods.all(period => shares_a_day(worst.window, period)) {
       return List.filled(periods.size, some(worst))
     }
@@ -92,4 +93,16 @@ fn span(periods: [Period]) -> Period {
   }
 
   all
+}
+
+// Cuts `period` short on the last day that any lighting begins. No window that begins after that
+// can be worse, so a display that's booked until 9999 needn't be followed to its end.
+fn until_last_opening(period: Period, lightings: [Lighting]) -> Period {
+  claim result.first == period.first and result.last <= period.last
+  claim result.last == period.last
+    or every lighting in lightings { lighting.period.first <= result.last }
+
+  var opening = period.first
+  for lighting in lightings { opening = max(opening, lighting.period.first) }
+  Period { first: period.first, last: min(period.last, opening) }
 }

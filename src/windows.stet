@@ -123,3 +123,15 @@ proof fn window_slides(lightings: [Lighting], start: Int, days: Int) {
       + light_on(lightings, start + days - 1)
       - light_on(lightings, start - 1)
 }
+
+// Once every lighting has begun, no later window has more light.
+pub proof fn only_fades(lightings: [Lighting], from: Int, days: Int) {
+  require days >= 1
+  claim if every lighting in lightings { lighting.period.first <= from } {
+    every start: Int {
+      if start >= from {
+        light_in(lightings, start, days) <= light_in(lightings, from, days)
+      }
+    }
+  }
+}

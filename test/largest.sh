@@ -51,6 +51,19 @@ awk 'BEGIN {
 expect_ending 1 "line 8403: REFUSED quilt display more: 1927-02-01 to 2027-01-06 would have\
  3,360,001 lux-hours, 1 too many"
 
+# A display with no end in sight, and then 2,000 records, of which the last puts it at risk.
+awk 'BEGIN {
+  print "today 2027-01-06"
+  print "object quilt 147999 lux-hours per 365 days"
+  print "reserve quilt display always 2027-01-06 to 9999-12-31 50 lux 8 hours"
+  for (i = 1; i <= 2000; i++) {
+    print "record quilt display " i " 2027-01-05 to 2027-01-05 1.2 lux 1 hour"
+  }
+}' > in
+expect_ending 1 "line 2003: AT RISK quilt display always: 2027-01-05 to 2028-01-04 would have\
+ 148,000 lux-hours, 1 too many"
+[ "$(grep -c 'AT RISK' out)" = 1 ]
+
 # 2,000 one-day loans, one more at the end of the calendar, and then 2,000 records, each of which
 # has to look at every loan. A last allowance, with the longest window, puts them all at risk.
 awk 'BEGIN {
