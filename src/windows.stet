@@ -33,6 +33,8 @@ pub proof fn dates_hold_the_light(window: Window, lightings: [Lighting]) {
 
   spec after = window.start + window.days
   prove light_in(lightings, window.start, dates.first - window.start) == 0
+
+  // The same goes for the far end.
   prove light_in(lightings, dates.last + 1, after - dates.last - 1) == 0
 }
 
