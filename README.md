@@ -32,11 +32,11 @@ it prints:
 The file is the whole record, and the command saves nothing. Its lines are carried out in order, so
 add new ones at the end, after a fresh `today` line, and the earlier answers stay as they were.
 
-**Editing an old line decides every later line afresh.** A loan that has already taken place may then
-be refused, and its light would no longer count. So if a record missed some days or some brightness,
-add the difference as a new record at the end. Before you edit a record or an allowance, keep the
-output, and afterward check that every booking has the answer that it had. If a past one is now
-refused, `record` it at the end.
+**Never edit an old line. The program can't tell that you did.** It would decide every later line
+afresh, so a loan that has already taken place might be refused, and its light would no longer count.
+Add a `correct` or an `allowance` line at the end instead. Neither is ever refused for light, or
+changes an earlier answer. If a reserved show didn't run as booked, correct it once it has ended.
+Recording it again would count it twice.
 
 | Line | What it does |
 |-|-|
@@ -45,6 +45,8 @@ refused, `record` it at the end.
 | `record OBJECT display LABEL DATE to DATE N lux N hours` | Records a display that ended before today, and flags it if a window is over the allowance. Write `loan` in place of `display` for a loan. |
 | `reserve OBJECT display LABEL DATE to DATE N lux N hours` | Books a display or a `loan` that begins today or later, or refuses it. |
 | `cancel OBJECT LABEL` | Cancels a reservation from today on. Its days before today still count. |
+| `correct OBJECT LABEL DATE to DATE N lux N hours` | Replaces the dates and lights of a display or loan that ended before today, and flags it like a record. The new dates have to end before today too. |
+| `allowance OBJECT N lux-hours per N days` | Gives an object a new allowance and window length. Every later line judges all of its light by them, past light too. |
 | `list OBJECT` | Prints the object's displays and loans, by their first day. |
 
 - Both dates are included, and the hours are for each day. Lux and hours may have two decimal
@@ -54,9 +56,22 @@ refused, `record` it at the end.
 - Lines end with LF or CR LF. Any other kind of line break inside a line is an error, even in a
   comment.
 
-It exits with 0 if all went well, and with 1 if a booking was refused or a record was over the
-allowance. If the file can't be read or a line makes no sense, it prints only that error and exits
-with 2. It exits with 3 if its output was lost, or quietly with 141 if its reader went away.
+After a `record`, a `correct` or an `allowance`, it names each of that object's reservations whose
+days from today on touch a window that's over the allowance, whether or not that line caused it.
+They're in `list`'s order, each with its worst such window, and they stay, for staff to decide on.
+With this added to season.txt:
+
+    correct quilt autumn 2026-11-20 to 2026-12-10 50 lux 8 hours
+
+it also prints:
+
+    line 10: corrected quilt display autumn, OVER THE ALLOWANCE: 2026-11-20 to 2027-11-19 has 16,900 lux-hours, 1,900 too many
+    line 10: AT RISK quilt loan lyon: 2026-11-20 to 2027-11-19 would have 16,900 lux-hours, 1,900 too many
+
+It exits with 0 if all went well, and with 1 if a booking was refused, a record or a correction was
+flagged, or a reservation was at risk. If the file can't be read or a line makes no sense, it prints
+only that error and exits with 2. It exits with 3 if its output was lost, or quietly with 141 if its
+reader went away.
 
 ## The library
 
@@ -84,24 +99,30 @@ fn main() {
 }
 ```
 
-A Collection also has `record`, `cancel` and `advance_to`. To try other dates or lights without
-booking them, call `museum.budget("quilt").overrun_with(lighting)`. A request that makes no sense,
-such as one for an unknown object, fails with a `Mistake` or a `CollectionMistake`.
+A Collection also has `record`, `cancel`, `correct`, `change_allowance` and `advance_to`. After a
+record, a correction or a new allowance, call `museum.at_risk("quilt")`, which returns a `Risk` for
+each reservation at risk. To try other dates or lights without booking them, call
+`museum.budget("quilt").overrun_with(lighting)`. A request that makes no sense, such as one for an
+unknown object, fails with a `Mistake` or a `CollectionMistake`.
 
 A lone Budget takes `today` with each request. It remembers the latest, even from a request that
-failed, and rejects an earlier one with `Mistake.today_goes_back`.
+failed, and rejects an earlier one with `Mistake.today_goes_back`. Its `at_risk(today)` rejects an
+earlier date too, but only reads, so it doesn't remember a later one.
 
 A request takes time in proportion to its length, the window's length and the object's number of
 entries. A million bookings with ten-year windows took 17 seconds, and a century of one-day records
-for one object took 13.
+for one object took 13. Finding the reservations at risk usually takes one more such search, across
+them all, and at worst about two for each. One object with 4,000 reservations and then 4,000 records
+took 0.7 seconds.
 
 ## What's proved
 
 These hold for a Collection and for a lone Budget, in every call that returns:
 
 - A reservation for a known object, with a new label and no day before today, is accepted exactly
-  when every window that it touches would be within the allowance, and is otherwise refused. A
-  window's light is the exact sum over its own days, from past and promised displays alike.
+  when every window that it touches would be within the allowance then in force, and is otherwise
+  refused. A window's light is the exact sum over its own days, from past and promised displays
+  alike, as last corrected.
 - After a reservation, every window is within the allowance or has gained no light.
 - A refusal names the worst window that the booking touches, and its exact excess.
 - A record for a known object is accepted exactly when it has a new label and ends before today. It
@@ -111,13 +132,20 @@ These hold for a Collection and for a lone Budget, in every call that returns:
   light from today on, and returns those days. It keeps every other entry, and the light on every
   earlier day. The label is freed only if the display hadn't begun. If it had, only its last day
   changes.
+- A correction succeeds exactly when the display or loan exists, and both its old and its new dates
+  end before today. It replaces that entry's dates and lights, and keeps its label, its kind, its
+  place and every other entry. No day from today on gains or loses light. It returns the worst window
+  that touches the new dates exactly when that's over the allowance.
+- A new allowance for a known object is always accepted, and keeps every entry.
+- `at_risk` returns just those reservations whose days from today on touch a window that's over the
+  allowance. Each comes with the worst such window, the earliest if several tie, and its exact excess.
 - A refusal or a mistake changes no entry or allowance, and a request for one object changes no
   other.
 - Today never moves backward. A Collection accepts any date from its today on. A lone Budget fails
-  any request whose today is earlier than one that it was given before, whatever is said above.
-- No method takes light from a day before today, changes an allowance, or adds light from today on
-  to a window that's then over the allowance. Only a cancel drops or alters an entry. A method
-  that's added later has to prove this too.
+  any request whose today is earlier than that of a request before it, whatever is said above.
+- No method adds light from today on to a window that's then over the allowance. Only a correction
+  takes light from a day before today, only `change_allowance` changes an allowance, and only a
+  cancel or a correction drops or alters an entry. A method that's added later has to prove this too.
 
 And of dates:
 
@@ -133,11 +161,13 @@ compare it with a run from before the file was edited.
 ## What's only tested
 
 - Which mistake a senseless request is given.
-- All of the command: reading the file, passing each line to the library, wording the answers,
-  printing amounts, and the exit codes.
+- The order of the reservations at risk, and that each is named only once.
+- All of the command: reading the file, passing each line to the library, asking what's at risk
+  after the right lines, wording the answers, printing amounts, and the exit codes.
 
 A day-by-day model (src/model.tests) checks a Collection, a lone Budget and the command's whole
 output and exit code, on generated histories. These have up to three objects, fractional amounts,
-dates that go backward, and windows of up to ten days. Longer windows and large files have examples.
+corrections, new allowances, dates that go backward, and windows of up to ten days. Longer windows
+and large files have examples.
 
 Overflow, indexes and types' ranges that the compiler can't rule out are checked at run time.
