@@ -17,6 +17,10 @@ None.
 8. After a record, a correction or a new allowance, I'm told of exactly those reservations whose
    remaining days touch a window that's over.
 9. Neither a correction nor a new allowance puts unchecked light on today or a later day.
+10. Whatever a try says fits, or offers, is accepted if I reserve it next, under a free label, after
+    canceling what it replaces. Each offer is the best of its kind, and `none` means that none exists.
+11. An exhibition is booked for all of its objects or for none.
+12. Asking changes no reservation and no later answer.
 
 ## Other rules
 - Loans and displays count alike. The word only tells staff which is which.
@@ -40,9 +44,18 @@ None.
 - A refused booking doesn't take its label, so it can be tried again, and canceling or correcting it
   is a mistake. Canceling before the first day frees the label. Canceling later keeps it, for the
   days shown.
+- A try rescues a reservation by its label alone, even if it says `display` where that said `loan`.
+  Its answer has the try's word.
+- In a try of several objects, some may be rescued while the label is new to the others.
+- A try at 0 lux or 0 hours is too much if it touches a window that's over, as a booking would be.
+- In a line with several objects, a mistake about any of them outranks a refusal of another. The
+  first mistake, in the order named, is the one that's reported.
+- The objects of a `reserve` or a `try` are all the words before its last nine.
+- In the library, asking about or booking an empty list of objects is a mistake.
 - A `today` that's mistyped as too late can't be taken back, in a Collection or a lone Budget.
 - A Budget that's copied out of a Collection knows only the date of that object's last request, so
-  the copy accepts a backdated cancel. Nothing that's done to the copy reaches the Collection.
+  the copy accepts a backdated cancel. Asking, and an exhibition that wasn't booked, don't count as
+  requests. Nothing that's done to the copy reaches the Collection.
 - Names and labels are compared exactly, so `Quilt` and `quilt` are two objects.
 - A window is from 1 to 3,652,425 days, which is the calendar from year 0 to year 9999. One that
   runs off the calendar is named by its days on it. A search at the longest window takes about 60 ms.
