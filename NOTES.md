@@ -48,8 +48,8 @@ None.
   Its answer has the try's word.
 - In a try of several objects, some may be rescued while the label is new to the others.
 - A try at 0 lux or 0 hours is too much if it touches a window that's over, as a booking would be.
-- In a line with several objects, a mistake about any of them outranks a refusal of another. The
-  first mistake, in the order named, is the one that's reported.
+- In a line with several objects, a mistake about any of them outranks a refusal of another. An
+  object that's unknown or named twice is reported before a mistake in the dates or the label.
 - The objects of a `reserve` or a `try` are all the words before its last nine.
 - In the library, asking about or booking an empty list of objects is a mistake.
 - A `today` that's mistyped as too late can't be taken back, in a Collection or a lone Budget.

@@ -10,6 +10,7 @@ import ./src/windows
 
 pub type Collection = collection.Collection
 pub type CollectionMistake = collection.CollectionMistake
+pub type ExhibitionRefusal = collection.ExhibitionRefusal
 
 pub type Budget = budget.Budget
 pub type Entry = budget.Entry

@@ -156,6 +156,29 @@ pub fn Budget.record(edit self, entry: Entry, today: Date) -> Overrun? fails Mis
   overrun
 }
 
+// Whether it makes sense to reserve `entry` on day `now`, whatever the light.
+pub spec fn Budget.can_request(self, entry: Entry, now: Int) -> Bool {
+  @first_unlit <= now <= entry.lighting.period.first and not @has_label(entry.label)
+}
+
+internal fn Budget.check_request(self, entry: Entry, today: Date) fails Mistake {
+  claim succeeds == @can_request(entry, today.day_number())
+
+  if today.day_number() < @first_unlit { fail Mistake.today_goes_back }
+  if entry.lighting.period.first < today.day_number() { fail Mistake.starts_in_past }
+  if @find(entry.label) is not none { fail Mistake.label_taken }
+}
+
+// Whether every window that `lighting` would touch has room for it.
+pub spec fn Budget.has_room_for(self, lighting: Lighting) -> Bool {
+  fits(@lightings() + [lighting], lighting.period, @allowance)
+}
+
+// Whether `overrun` is the worst window that `lighting` would touch, and is over the allowance.
+pub spec fn Budget.would_refuse(self, lighting: Lighting, overrun: Overrun) -> Bool {
+  is_worst_overrun(overrun, @lightings() + [lighting], lighting.period, @allowance)
+}
+
 // Books a future display or loan, unless a window that it touches would go over the allowance.
 pub fn Budget.reserve(edit self, entry: Entry, today: Date) fails Refusal | Mistake {
   spec period = entry.lighting.period
@@ -181,9 +204,19 @@ pub fn Budget.reserve(edit self, entry: Entry, today: Date) fails Refusal | Mist
   }
 
   @advance_to(today)
-  if entry.lighting.period.first < @first_unlit { fail Mistake.starts_in_past }
-  if @find(entry.label) is not none { fail Mistake.label_taken }
+  @check_request(entry, today)
   if @overrun_with(entry.lighting) is some(worst) { fail Refusal { worst } }
+  @entries.push(entry)
+}
+
+// Books what's already known to fit. An exhibition judges all of its objects first, and this can't
+// fail partway through them.
+internal fn Budget.reserve_checked(edit self, entry: Entry, today: Date) {
+  proved require @can_request(entry, today.day_number()) and @has_room_for(entry.lighting)
+  claim @first_unlit == today.day_number()
+  claim @entries == old @entries + [entry] and @allowance == old @allowance
+
+  @first_unlit = today.day_number()
   @entries.push(entry)
 }
 

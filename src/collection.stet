@@ -11,7 +11,13 @@ pub table CollectionMistake | message: Str {
   unknown_object            | "there's no object with that name"
   name_taken                | "there's already an object with that name"
   today_goes_back           | "today can't move backward"
+  no_objects                | "no object is named"
+  named_twice               | "an object is named twice"
 }
+
+// An exhibition that would take some object over its allowance, so none was booked. For each
+// object, in the order named, it has the worst window, or none if that one fits.
+pub data ExhibitionRefusal { overruns: List<Overrun?> }
 
 // `today` is the first day whose lights haven't been on yet.
 pub type Collection { pub readonly today: Date, pub readonly budgets: Map<Text, Budget> }
@@ -154,6 +160,60 @@ pub fn Collection.reserve(edit self, object: Str, entry: Entry)
 
   edit budget = @budgets.get(object) else fail CollectionMistake.unknown_object
   budget.reserve(entry, @today)
+}
+
+// Whether these are one or more of the collection's objects, each named once.
+spec fn Collection.is_group(self, objects: [Text]) -> Bool {
+  not objects.is_empty() and every i, object in objects {
+    @budgets.has(object) and every j in 0..i { objects[j] != object }
+  }
+}
+
+fn Collection.check_group(self, objects: [Text]) fails CollectionMistake {
+  claim succeeds == @is_group(objects)
+
+  if objects.is_empty() { fail CollectionMistake.no_objects }
+  var named = Set<Text>()
+  for object in objects {
+    if not @budgets.has(object) { fail CollectionMistake.unknown_object }
+    if named.has(object) { fail CollectionMistake.named_twice }
+    named.add(object)
+  }
+}
+
+// Books a display or loan for all of the objects, or for none of them. Once they're booked, each
+// has a reservation of its own.
+pub fn Collection.reserve_together(edit self, objects: [Text], entry: Entry)
+    fails ExhibitionRefusal | Mistake | CollectionMistake {
+  spec before = old @budgets
+  spec is_sensible = (old self).is_group(objects)
+    and entry.lighting.period.first >= (old @today).day_number()
+    and every object in objects { not before[object].has_label(entry.label) }
+  claim succeeds
+    == (is_sensible and every object in objects { before[object].has_room_for(entry.lighting) })
+  claim (succeeds or fails ExhibitionRefusal(_)) == is_sensible
+  claim if fails ExhibitionRefusal(refusal) {
+    refusal.overruns.size == objects.size and every i, object in objects {
+      match refusal.overruns[i] {
+        none => before[object].has_room_for(entry.lighting)
+        some(worst) => before[object].would_refuse(entry.lighting, worst)
+      }
+    }
+  }
+
+  claim every name: Text { objects.has(name) or @budgets.get(name) == before.get(name) }
+
+  // The harm: the exhibition is left half booked.
+  claim if fails { identical(self, old self) }
+  claim if succeeds {
+    every object in objects { @budgets[object].entries == before[object].entries + [entry] }
+  }
+
+  @check_group(objects)
+  for object in objects { @budgets[object].check_request(entry, @today) }
+  overruns = objects.map(object => @budgets[object].overrun_with(entry.lighting))
+  if overruns.any(overrun => overrun is not none) { fail ExhibitionRefusal { overruns } }
+  for object in objects { @budgets[object].reserve_checked(entry, @today) }
 }
 
 // Cancels a reservation from today on, and returns the days that this frees.

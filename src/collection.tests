@@ -46,3 +46,42 @@ test "a display that has ended can't be canceled by backdating" {
   expect collection.advance_to(date("2027-04-30")) fails :today_goes_back
   expect collection.cancel("sampler", "spring") fails budget.Mistake.already_over
 }
+
+test "an exhibition is booked for every object, and canceled for one at a time" {
+  var collection = two_objects()
+  collection.reserve_together(["drawing", "sampler"], april())
+  expect collection.budget(each("drawing", "sampler")).entries == [april()]
+  _ = collection.cancel("sampler", "spring")
+  expect collection.budget("drawing").entries == [april()]
+}
+
+test "an exhibition that one object can't take is booked for none" {
+  var collection = two_objects(), excesses = List<Text>()
+  collection.add_object("lace", Allowance { ..yearly, lux_hours: 11_999 })
+  before = copy collection
+  collection.reserve_together(
+    ["sampler", "lace", "drawing"],
+    april(),
+  ) catch ExhibitionRefusal(refusal) {
+    excesses = refusal.overruns.map(overrun => overrun.map(worst => "{worst.excess}") else "fits")
+  }
+
+  expect excesses == ["fits", "1", "fits"]
+  expect collection == before
+}
+
+test "a mistake about any object of an exhibition outranks a refusal, and books none" {
+  var collection = two_objects()
+  collection.add_object("lace", Allowance { ..yearly, lux_hours: 0 })
+  collection.reserve("drawing", april())
+  before = copy collection
+  first: Text = each("sampler", "lace")
+  expect collection.reserve_together([], april()) fails CollectionMistake.no_objects
+  expect collection.reserve_together(
+    [first, "quilt"],
+    april(),
+  ) fails CollectionMistake.unknown_object
+  expect collection.reserve_together([first, first], april()) fails CollectionMistake.named_twice
+  expect collection.reserve_together([first, "drawing"], april()) fails Mistake.label_taken
+  expect collection == before
+}
