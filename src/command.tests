@@ -2,7 +2,7 @@
 // and its exit code with the model's.
 import server/scenarios { CommandResult, run_command }
 import ./main
-import ./model { Booking, Model, Object, Outcome, Rule, Step, World, days_after }
+import ./model { Booking, Group, Model, Object, Outcome, Rule, Step, World, days_after }
 
 // Writes a count of hundredths or ten-thousandths, with no trailing zeros.
 fn decimal(units: Int, places: Size, has_commas: Bool = false) -> Text {
@@ -13,9 +13,11 @@ fn decimal(units: Int, places: Size, has_commas: Bool = false) -> Text {
   if fraction.is_empty() { digits } else { "{digits}.{fraction}" }
 }
 
-fn title(object: Object, booking: Booking) -> Text {
-  "{object.name} {if booking.is_loan { "loan" } else { "display" }} {booking.label.name}"
+fn kind_and_label(booking: Booking) -> Text {
+  "{if booking.is_loan { "loan" } else { "display" }} {booking.label.name}"
 }
+
+fn title(object: Object, booking: Booking) -> Text { "{object.name} {kind_and_label(booking)}" }
 
 fn dates_and_light(booking: Booking) -> Text {
   light = "{decimal(booking.lux, 2)} lux {decimal(booking.hours, 2)} hours"
@@ -24,6 +26,10 @@ fn dates_and_light(booking: Booking) -> Text {
 
 fn details(object: Object, booking: Booking) -> Text {
   "{title(object, booking)} {dates_and_light(booking)}"
+}
+
+fn group_line(keyword: Str, group: Group, show: Booking) -> Text {
+  "{keyword} {group.names().join(" ")} {kind_and_label(show)} {dates_and_light(show)}"
 }
 
 fn rule_line(keyword: Str, object: Object, rule: Rule) -> Text {
@@ -42,6 +48,7 @@ fn line_for(step: Step, before: Model) -> Text {
       "correct {object.name} {request.label.name} {dates_and_light(booking)}"
     }
     :act(object, :allow(drawn)) => rule_line("allowance", object, before.new_rule(object, drawn))
+    :exhibit(group, request) => group_line("reserve", group, before.show(group, request))
     :wait(days) => "today {days_after(before.today, days)}"
     :add(object, rule) => rule_line("object", object, rule)
   }
@@ -74,6 +81,12 @@ fn answers_for(step: Step, outcome: Outcome, before: Model) -> List<Text> {
       ["corrected {name}, OVER THE ALLOWANCE: {overrun}"]
     }
     :act(object, :allow(_)) => ["changed the allowance of {object.name}"]
+    :exhibit(group, request) => List.filled_by(group.objects().size, at => {
+      name = title(group.objects()[at], before.show(group, request))
+      :none_booked(outcomes) = outcome else return "reserved {name}"
+      overrun = overrun_text(outcomes[at], "would have") else return "NOT BOOKED {name}"
+      "REFUSED {name}: {overrun}"
+    })
     else => []
   }
 }
@@ -112,7 +125,10 @@ fn Script.add(edit self, step: Step) -> (Text, Text)? {
   outcome = @model.run(step)
   if outcome is :mistake(message) { return (line_for(step, before), message) }
   warnings = warnings_for(step, @model)
-  if outcome is :over(_, _, _, _) or not warnings.is_empty() { @expected.exit_code = 1 }
+  if outcome is :over(_, _, _, _) | :none_booked(_) or not warnings.is_empty() {
+    @expected.exit_code = 1
+  }
+
   @write(line_for(step, before), answers_for(step, outcome, before) + warnings)
   none
 }

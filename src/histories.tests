@@ -1,7 +1,7 @@
 // Compares the library with the model, on generated histories.
 import time { Date }
 import ./budget { Budget, Entry, Mistake, Refusal, Risk }
-import ./collection { Collection, CollectionMistake }
+import ./collection { Collection, CollectionMistake, ExhibitionRefusal }
 import ./light {
   Allowance, AnyHours, AnyLux, AnyLuxHours, DailyHours, Lighting, Lux, LuxHours, Period,
 }
@@ -87,6 +87,14 @@ fn run_in_collection(edit collection: Collection, step: Step, before: Model) -> 
     }
     :act(object, :allow(drawn)) =>
       collection.change_allowance(object.name, allowance_for(before.new_rule(object, drawn)))
+    :exhibit(group, request) => {
+      collection.reserve_together(
+        group.names(),
+        entry_for(before.show(group, request)),
+      ) catch ExhibitionRefusal(refusal) {
+        return :none_booked(refusal.overruns.map(verdict))
+      }
+    }
     :wait(days) => collection.advance_to(days_after(before.today, days))
     :add(object, rule) => collection.add_object(object.name, allowance_for(rule))
   }

@@ -1,7 +1,7 @@
 // Carries out a budget file's lines in order, and words the answer to each.
 import printf
-import ./budget { Entry, Mistake, Refusal }
-import ./collection { Collection, CollectionMistake }
+import ./budget { Entry, Mistake }
+import ./collection { Collection, CollectionMistake, ExhibitionRefusal }
 import ./light { Lighting }
 import ./overruns { Overrun }
 import ./statement { BadLine, Statement }
@@ -48,7 +48,7 @@ fn carry_out(edit collection: Collection, next: Statement) -> Answer {
       Answer {}
     }
     :record(object, entry) => record(edit collection, object, entry)
-    :reserve(object, entry) => reserve(edit collection, object, entry)
+    :reserve(objects, entry) => reserve(edit collection, objects, entry)
     :cancel(object, label) => {
       freed = collection.cancel(object, label)
       Answer { lines: ["canceled {object} {label}, which frees {freed}"] }
@@ -90,14 +90,20 @@ fn Answer.with_risks(take self, collection: Collection, object: Str) -> Answer {
   self
 }
 
-fn reserve(edit collection: Collection, object: Str, entry: Entry) -> Answer {
-  name = title(object, entry)
-  collection.reserve(object, entry) catch Refusal(refusal) {
-    reason = describe(refusal.worst, "would have")
-    return Answer { lines: ["REFUSED {name}: {reason}"], is_overrun: true }
+fn reserve(edit collection: Collection, objects: [Text], entry: Entry) -> Answer {
+  collection.reserve_together(objects, entry) catch ExhibitionRefusal(refusal) {
+    var answer = Answer { is_overrun: true }
+    for at, object in objects {
+      answer.lines.push(match refusal.overruns[at] {
+        some(worst) => "REFUSED {title(object, entry)}: {describe(worst, "would have")}"
+        none => "NOT BOOKED {title(object, entry)}"
+      })
+    }
+
+    return answer
   }
 
-  Answer { lines: ["reserved {name}"] }
+  Answer { lines: objects.map(object => "reserved {title(object, entry)}") }
 }
 
 // Lists an object's displays and loans by their first day.

@@ -50,7 +50,21 @@ pub type Action =
   | correct(Request)
   | allow(Rule)
 
-pub type Step = act(Object, Action) | wait(Wait) | add(Object, Rule)
+pub type Group = lone | pair | reversed | trio | repeated
+
+pub fn Group.objects(self) -> List<Object> {
+  match self {
+    :lone => [:quilt]
+    :pair => [:quilt, :drawing]
+    :reversed => [:drawing, :quilt]
+    :trio => [:drawing, :sampler, :quilt]
+    :repeated => [:quilt, :drawing, :quilt]
+  }
+}
+
+pub fn Group.names(self) -> List<Text> { @objects().map(object => "{object.name}") }
+
+pub type Step = act(Object, Action) | exhibit(Group, Request) | wait(Wait) | add(Object, Rule)
 
 // A request in full. Its lux and hours are in hundredths.
 pub data Booking { label: Label, is_loan: Bool, first: Date, last: Date, lux: Int, hours: Int }
@@ -59,6 +73,7 @@ pub type Outcome =
   | done
   | over(first: Date, last: Date, total: Int, excess: Int)
   | freed(first: Date, last: Date)
+  | none_booked(List<Outcome>)
   | mistake(Text)
 
 // The model keeps a row for each day on which a display is lit.
@@ -88,6 +103,11 @@ pub fn Model.booking(self, object: Object, request: Request, is_past: Bool) -> B
     lux: request.lux * scale.lux,
     hours: request.hours * scale.hours,
   }
+}
+
+// An exhibition is lit on the scale of its first object.
+pub fn Model.show(self, group: Group, request: Request) -> Booking {
+  @booking(group.objects()[0], request, false)
 }
 
 // An object keeps its scale, so that its old light often lands near its new limit.
@@ -148,8 +168,7 @@ pub fn Model.at_risk(self, object: Object) -> List<(Booking, Outcome)> {
   })
 }
 
-fn Model.book(edit self, object: Object, request: Request, is_past: Bool) -> Outcome {
-  booking = @booking(object, request, is_past)
+fn Model.book(edit self, object: Object, booking: Booking, is_past: Bool) -> Outcome {
   if is_past and booking.last >= @today {
     return :mistake("a past display has to end before today")
   }
@@ -165,6 +184,23 @@ fn Model.book(edit self, object: Object, request: Request, is_past: Bool) -> Out
   outcome = verdict(@rules[object], @rows_of(object) + booking.rows(object), booking)
   if is_past or outcome is :done { @rows += booking.rows(object) }
   outcome
+}
+
+fn Model.group_mistake(self, group: Group) -> Outcome? {
+  if group is :repeated { return :mistake("an object is named twice") }
+  if group.objects().all(object => @rules.has(object)) { return none }
+  :mistake("there's no object with that name")
+}
+
+// Books the objects one at a time, and then takes it all back unless each was accepted.
+fn Model.exhibit(edit self, group: Group, request: Request) -> Outcome {
+  if @group_mistake(group) is some(mistake) { return mistake }
+  before = copy @rows
+  show = @show(group, request)
+  outcomes = group.objects().map(object => @book(object, show, false))
+  if outcomes.all(outcome => outcome is :done) { return :done }
+  @rows = before
+  outcomes.first_where(outcome => outcome is :mistake(_)) else :none_booked(outcomes)
 }
 
 fn Model.cancel(edit self, object: Object, label: Label) -> Outcome {
@@ -201,14 +237,15 @@ fn Model.correct(edit self, object: Object, request: Request) -> Outcome {
 pub fn Model.run(edit self, step: Step) -> Outcome {
   match step {
     :act(object, _) if not @rules.has(object) => :mistake("there's no object with that name")
-    :act(object, :record(request)) => @book(object, request, true)
-    :act(object, :reserve(request)) => @book(object, request, false)
+    :act(object, :record(request)) => @book(object, @booking(object, request, true), true)
+    :act(object, :reserve(request)) => @book(object, @booking(object, request, false), false)
     :act(object, :cancel(label)) => @cancel(object, label)
     :act(object, :correct(request)) => @correct(object, request)
     :act(object, :allow(drawn)) => {
       @rules[object] = @new_rule(object, drawn)
       :done
     }
+    :exhibit(group, request) => @exhibit(group, request)
     :wait(days) if days < 0 => :mistake("today can't move backward")
     :wait(days) => {
       @today = days_after(@today, days)

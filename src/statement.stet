@@ -8,7 +8,7 @@ pub type Statement =
   | today(Date)
   | object(name: Text, Allowance)
   | record(object: Text, Entry)
-  | reserve(object: Text, Entry)
+  | reserve(objects: List<Text>, Entry)
   | cancel(object: Text, label: Text)
   | correct(object: Text, label: Text, Lighting)
   | allowance(object: Text, Allowance)
@@ -36,7 +36,10 @@ pub fn parse(line: Str) -> Statement? {
     ["object", name, amount, "lux-hours", "per", days, "days" | "day"] =>
       :object(name, parse_allowance(amount, days))
     ["record", object, ..] => :record(object, parse_entry(keyword, words[2..]))
-    ["reserve", object, ..] => :reserve(object, parse_entry(keyword, words[2..]))
+    ["reserve", ..] => {
+      (objects, entry) = parse_exhibition(keyword, words[1..])
+      :reserve(objects, entry)
+    }
     ["cancel", object, label] => :cancel(object, label)
     ["correct", object, label, ..] => :correct(object, label, parse_lighting(keyword, words[3..]))
     ["allowance", object, amount, "lux-hours", "per", days, "days" | "day"] =>
@@ -52,7 +55,8 @@ fn wrong_form(keyword: Str) -> BadLine {
   message = match keyword {
     "today" => "expected: today DATE"
     "object" => "expected: object NAME N lux-hours per N days"
-    "record" | "reserve" => "expected: {keyword} OBJECT display|loan LABEL {lighting_form}"
+    "record" => "expected: record OBJECT display|loan LABEL {lighting_form}"
+    "reserve" => "expected: reserve OBJECT... display|loan LABEL {lighting_form}"
     "cancel" => "expected: cancel OBJECT LABEL"
     "correct" => "expected: correct OBJECT LABEL {lighting_form}"
     "allowance" => "expected: allowance OBJECT N lux-hours per N days"
@@ -76,6 +80,15 @@ fn parse_allowance(amount: Str, days: Str) -> Allowance {
 }
 
 fn parse_window_days(word: Str) -> WindowDays? { WindowDays.of(try word.to_int()) }
+
+const entry_words = 9
+
+// The entry is found by counting from the end, since an object may be named `display` or `loan`.
+fn parse_exhibition(keyword: Str, words: [Str]) -> (List<Text>, Entry) {
+  count = words.size - entry_words
+  if count < 1 { fail wrong_form(keyword) }
+  (words[..count].map(word => copy word), parse_entry(keyword, words[count..]))
+}
 
 fn parse_entry(keyword: Str, words: [Str]) -> Entry {
   // The whole form is matched first, so that a line with no kind isn't blamed for its label.

@@ -12,7 +12,7 @@ test "each kind of line" {
   expect parse("object étole 15000.5 lux-hours per 365 days")
     == :object("étole", Allowance { lux_hours: 15_000.5, window_days: 365 })
   expect parse("record {details}") == :record("T.12-1990", loan)
-  expect parse("reserve {details}") == :reserve("T.12-1990", loan)
+  expect parse("reserve {details}") == :reserve(["T.12-1990"], loan)
   expect parse("  cancel\tquilt   lyon ") == :cancel("quilt", "lyon")
   expect parse("correct quilt lyon 2027-03-01 to 2027-03-31 37.5 lux 7.25 hours")
     == :correct("quilt", "lyon", loan.lighting)
@@ -20,6 +20,18 @@ test "each kind of line" {
     == :allowance("quilt", Allowance { lux_hours: 0.0001, window_days: 1 })
   expect parse("list quilt") == :list("quilt")
   expect parse(each("", " \t", "# list quilt", "  #")) is none
+}
+
+test "an exhibition has one or more objects, which may have any names" {
+  show = Entry { label: "loan", kind: :display, lighting: lit("2027-03-01", "2027-03-31", 50, 8) }
+  details = "display loan 2027-03-01 to 2027-03-31 50 lux 8 hours"
+  expect parse("reserve loan quilt display {details}")
+    == :reserve(["loan", "quilt", "display"], show)
+  expect parse("reserve display {details}") == :reserve(["display"], show)
+  expect complaint("reserve {details}")
+    == "expected: reserve OBJECT... display|loan LABEL DATE to DATE N lux N hours"
+  expect complaint("record quilt lace {details}")
+    == "expected: record OBJECT display|loan LABEL DATE to DATE N lux N hours"
 }
 
 test "a line of the wrong form says what was expected" {
@@ -35,7 +47,7 @@ test "a line of the wrong form says what was expected" {
   expect complaint("allowance quilt 15000") == "expected: allowance OBJECT N lux-hours per N days"
   expect complaint("list quilt now") == "expected: list OBJECT"
   expect complaint(each("reserve", "reserve q loan a 2027-03-01 to 2027-03-31 8 hours 50 lux"))
-    == "expected: reserve OBJECT display|loan LABEL DATE to DATE N lux N hours"
+    == "expected: reserve OBJECT... display|loan LABEL DATE to DATE N lux N hours"
   expect complaint("record q show a 2027-03-01 to 2027-03-31 50 lux 8 hours")
     == "expected display or loan, but found 'show'"
 }
@@ -78,5 +90,5 @@ test "a point between the thousands isn't taken for a decimal point" {
 
 test "any entry reads back as it was written" (kind: Kind, lighting: Lighting) {
   line = "reserve q {kind.name} a {lighting.period} {lighting.lux} lux {lighting.hours} hours"
-  expect parse(line) == :reserve("q", Entry { label: "a", kind, lighting })
+  expect parse(line) == :reserve(["q"], Entry { label: "a", kind, lighting })
 }
