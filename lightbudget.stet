@@ -10,15 +10,19 @@ import ./src/windows
 
 pub type Collection = collection.Collection
 pub type CollectionMistake = collection.CollectionMistake
+pub type ExhibitionAdvice = collection.ExhibitionAdvice
 pub type ExhibitionRefusal = collection.ExhibitionRefusal
 
+pub type Advice = budget.Advice
 pub type Budget = budget.Budget
 pub type Entry = budget.Entry
+pub type Judgment = budget.Judgment
 pub type Kind = budget.Kind
 pub type Mistake = budget.Mistake
 pub type Refusal = budget.Refusal
 pub type Risk = budget.Risk
 
+pub type Fit = overruns.Fit
 pub type Overrun = overruns.Overrun
 pub type Window = windows.Window
 

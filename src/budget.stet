@@ -4,7 +4,9 @@
 // latest that it was given, so a day that has been lit can never be canceled by backdating.
 import time { Date, DayNumber }
 import ./light { Allowance, Lighting, Period, light_from, light_in, light_on }
-import ./overruns { Overrun, fits, is_worst_overrun, worst_overrun, worst_overruns }
+import ./overruns {
+  Fit, Overrun, fit_of, fits, is_fit, is_worst_overrun, worst_overrun, worst_overruns,
+}
 
 pub type Kind = display | loan
 
@@ -27,6 +29,13 @@ pub data Refusal { worst: Overrun }
 
 // A reservation whose days from today on touch a window that's over, and the worst such window.
 pub data Risk { entry: Entry, worst: Overrun }
+
+// How a display or loan would fit one object. A rescue is judged in place of the reservation that
+// has its label.
+pub data Judgment { fit: Fit, is_rescue: Bool }
+
+// The answer to asking about a display or loan.
+pub data Advice { judgment: Judgment }
 
 pub type Budget {
   pub readonly allowance: Allowance,
@@ -164,9 +173,13 @@ pub spec fn Budget.can_request(self, entry: Entry, now: Int) -> Bool {
 internal fn Budget.check_request(self, entry: Entry, today: Date) fails Mistake {
   claim succeeds == @can_request(entry, today.day_number())
 
-  if today.day_number() < @first_unlit { fail Mistake.today_goes_back }
-  if entry.lighting.period.first < today.day_number() { fail Mistake.starts_in_past }
+  @check_opening(entry.lighting.period, today)
   if @find(entry.label) is not none { fail Mistake.label_taken }
+}
+
+fn Budget.check_opening(self, period: Period, today: Date) fails Mistake {
+  if today.day_number() < @first_unlit { fail Mistake.today_goes_back }
+  if period.first < today.day_number() { fail Mistake.starts_in_past }
 }
 
 // Whether every window that `lighting` would touch has room for it.
@@ -419,4 +432,50 @@ pub fn Budget.at_risk(self, today: Date) -> List<Risk> fails Mistake {
   }
 
   risks
+}
+
+// Returns a copy in which this label's reservation has just been canceled, if there is one.
+internal fn Budget.after_canceling(self, label: Str, today: Date) -> Budget {
+  var rest = self
+  _ = rest.cancel(label, today) catch _ {}  // A cancel that fails changes no entry.
+  rest
+}
+
+// Whether it makes sense to ask about `entry` on day `now`, whatever the light.
+pub spec fn Budget.can_ask(self, entry: Entry, now: Int) -> Bool {
+  @first_unlit <= now <= entry.lighting.period.first
+    and (not @has_label(entry.label) or @can_cancel(entry.label, now))
+}
+
+// Whether `judgment` is how `entry` would fit, once any reservation with its label was canceled.
+pub spec fn Budget.is_judgment(self, judgment: Judgment, entry: Entry, today: Date) -> Bool {
+  together = @after_canceling(entry.label, today).lightings() + [entry.lighting]
+  judgment.is_rescue == @has_label(entry.label)
+    and is_fit(judgment.fit, together, entry.lighting.period, @allowance)
+}
+
+internal fn Budget.judge(self, entry: Entry, today: Date) -> Judgment fails Mistake {
+  claim succeeds == @can_ask(entry, today.day_number())
+  claim if succeeds { @is_judgment(result, entry, today) }
+
+  @check_opening(entry.lighting.period, today)
+  replaced = @find(entry.label)
+  if replaced is some(at) and @entries[at].lighting.period.last < today.day_number() {
+    fail Mistake.label_taken
+  }
+
+  together = @after_canceling(entry.label, today).lightings() + [entry.lighting]
+  Judgment {
+    fit: fit_of(together, entry.lighting.period, @allowance),
+    is_rescue: replaced is not none,
+  }
+}
+
+// Says whether a display or loan would fit. If a reservation with days left has its label, it's
+// judged as if that had just been canceled. Asking changes nothing, not even the budget's date.
+pub fn Budget.ask(self, entry: Entry, today: Date) -> Advice fails Mistake {
+  claim succeeds == @can_ask(entry, today.day_number())
+  claim if succeeds { @is_judgment(result.judgment, entry, today) }
+
+  Advice { judgment: @judge(entry, today) }
 }

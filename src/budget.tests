@@ -205,3 +205,23 @@ test "a running display is at risk only for its remaining days, and is listed by
   expect budget.warnings("2027-01-05").size == 2
   expect budget.warnings("2027-01-04") fails Mistake.today_goes_back
 }
+
+test "asking rejects an earlier date, and doesn't remember a later one" {
+  var budget = budget_of(12_000, 365)
+  expect budget.book("winter", lit("2027-01-01", "2027-01-02", 50, 8)) == "reserved"
+  before = copy budget
+  show = Entry { label: "summer", kind: :display, lighting: lit("2027-07-01", "2027-07-02", 50, 8) }
+  expect budget.ask(show, date("2026-12-31")) fails Mistake.today_goes_back
+  expect budget.ask(show, date("2027-07-02")) fails Mistake.starts_in_past
+  expect budget.ask(show, date("2027-07-01")).judgment.fit is :spare(_)
+  expect budget == before
+}
+
+test "a reservation can be rescued up to its last day, and its earlier days still count" {
+  var budget = budget_of(12_000, 365)
+  expect budget.book("winter", lit("2027-01-01", "2027-01-30", 50, 8)) == "reserved"
+  show = Entry { label: "winter", kind: :loan, lighting: lit("2027-02-01", "2027-02-01", 25, 8) }
+  judgment = budget.ask(show, date("2027-01-30")).judgment
+  expect judgment.is_rescue and judgment.fit is :spare(spare) and "{spare}" == "200"
+  expect budget.ask(show, date("2027-01-31")) fails Mistake.label_taken
+}

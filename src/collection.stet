@@ -2,7 +2,7 @@
 //
 // Today only moves forward, so a day that has been lit can never be canceled by backdating.
 import time { Date }
-import ./budget { Budget, Entry, Mistake, Refusal, Risk }
+import ./budget { Budget, Entry, Judgment, Mistake, Refusal, Risk }
 import ./light { Allowance, Lighting, Period, light_on }
 import ./overruns { Overrun, fits, is_worst_overrun }
 
@@ -18,6 +18,9 @@ pub table CollectionMistake | message: Str {
 // An exhibition that would take some object over its allowance, so none was booked. For each
 // object, in the order named, it has the worst window, or none if that one fits.
 pub data ExhibitionRefusal { overruns: List<Overrun?> }
+
+// The answer to asking about an exhibition. It has a judgment for each object, in the order named.
+pub data ExhibitionAdvice { judgments: List<Judgment> }
 
 // `today` is the first day whose lights haven't been on yet.
 pub type Collection { pub readonly today: Date, pub readonly budgets: Map<Text, Budget> }
@@ -294,4 +297,21 @@ pub fn Collection.at_risk(self, object: Str) -> List<Risk> fails Mistake | Colle
   claim if succeeds { @budgets[object].has_risks(result, @today.day_number()) }
 
   @budget(object).at_risk(@today)
+}
+
+// Says whether a display or loan would fit each of the objects, and changes nothing. An object
+// whose reservation has that label, and has days left, is judged as if that had just been canceled.
+pub fn Collection.ask(self, objects: [Text], entry: Entry) -> ExhibitionAdvice
+    fails Mistake | CollectionMistake {
+  claim succeeds
+    == (@is_group(objects)
+      and every object in objects { @budgets[object].can_ask(entry, @today.day_number()) })
+  claim if succeeds {
+    result.judgments.size == objects.size and every i, object in objects {
+      @budgets[object].is_judgment(result.judgments[i], entry, @today)
+    }
+  }
+
+  @check_group(objects)
+  ExhibitionAdvice { judgments: objects.map(object => @budgets[object].judge(entry, @today)) }
 }

@@ -2,7 +2,7 @@
 // and its exit code with the model's.
 import server/scenarios { CommandResult, run_command }
 import ./main
-import ./model { Booking, Group, Model, Object, Outcome, Rule, Step, World, days_after }
+import ./model { Booking, Finding, Group, Model, Object, Outcome, Rule, Step, World, days_after }
 
 // Writes a count of hundredths or ten-thousandths, with no trailing zeros.
 fn decimal(units: Int, places: Size, has_commas: Bool = false) -> Text {
@@ -49,6 +49,7 @@ fn line_for(step: Step, before: Model) -> Text {
     }
     :act(object, :allow(drawn)) => rule_line("allowance", object, before.new_rule(object, drawn))
     :exhibit(group, request) => group_line("reserve", group, before.show(group, request))
+    :ask(group, request) => group_line("try", group, before.show(group, request))
     :wait(days) => "today {days_after(before.today, days)}"
     :add(object, rule) => rule_line("object", object, rule)
   }
@@ -57,6 +58,17 @@ fn line_for(step: Step, before: Model) -> Text {
 fn overrun_text(outcome: Outcome, verb: Str) -> Text? {
   :over(first, last, total, excess) = outcome else return none
   "{first} to {last} {verb} {decimal(total, 4, true)} lux-hours, {decimal(excess, 4, true)} too many"
+}
+
+fn finding_text(object: Object, show: Booking, finding: Finding) -> Text {
+  var name = title(object, show)
+  if finding.is_rescue { name.add(" in place of its reservation") }
+  if finding.spare is some(spare) {
+    return "fits {name}: {decimal(spare, 4, true)} lux-hours to spare"
+  }
+
+  overrun = overrun_text(finding.outcome, "would have") else panic("what has no spare is over")
+  "TOO MUCH {name}: {overrun}"
 }
 
 fn answers_for(step: Step, outcome: Outcome, before: Model) -> List<Text> {
@@ -87,6 +99,10 @@ fn answers_for(step: Step, outcome: Outcome, before: Model) -> List<Text> {
       overrun = overrun_text(outcomes[at], "would have") else return "NOT BOOKED {name}"
       "REFUSED {name}: {overrun}"
     })
+    :ask(group, request) if outcome is :advice(findings) => {
+      show = before.show(group, request)
+      List.filled_by(findings.size, at => finding_text(group.objects()[at], show, findings[at]))
+    }
     else => []
   }
 }

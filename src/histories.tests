@@ -1,12 +1,13 @@
 // Compares the library with the model, on generated histories.
 import time { Date }
-import ./budget { Budget, Entry, Mistake, Refusal, Risk }
+import ./budget { Budget, Entry, Judgment, Mistake, Refusal, Risk }
 import ./collection { Collection, CollectionMistake, ExhibitionRefusal }
 import ./light {
   Allowance, AnyHours, AnyLux, AnyLuxHours, DailyHours, Lighting, Lux, LuxHours, Period,
 }
 import ./model {
-  Action, Booking, Label, LitDay, Model, Object, Outcome, Rule, Step, Wait, World, days_after,
+  Action, Booking, Finding, Label, LitDay, Model, Object, Outcome, Request, Rule, Step, Wait, World,
+  days_after,
 }
 import ./overruns { Overrun }
 
@@ -62,6 +63,14 @@ fn expect_risks(risks: [Risk], expected: [(Booking, Outcome)]) {
 
 fn freed(period: Period) -> Outcome { :freed(first_of(period), last_of(period)) }
 
+fn finding(judgment: Judgment) -> Finding {
+  is_rescue = judgment.is_rescue
+  match judgment.fit {
+    :spare(spare) => Finding { outcome: :done, spare: Int(spare.units), is_rescue }
+    :over(worst) => Finding { outcome: verdict(worst), spare: none, is_rescue }
+  }
+}
+
 fn outcome_of(call: fn() -> Outcome fails Refusal | Mistake | CollectionMistake) -> Outcome {
   call() catch e {
     match e {
@@ -94,6 +103,10 @@ fn run_in_collection(edit collection: Collection, step: Step, before: Model) -> 
       ) catch ExhibitionRefusal(refusal) {
         return :none_booked(refusal.overruns.map(verdict))
       }
+    }
+    :ask(group, request) => {
+      advice = collection.ask(group.names(), entry_for(before.show(group, request)))
+      return :advice(advice.judgments.map(finding))
     }
     :wait(days) => collection.advance_to(days_after(before.today, days))
     :add(object, rule) => collection.add_object(object.name, allowance_for(rule))
@@ -139,8 +152,17 @@ fn run_in_budget(edit budget: Budget, action: Action, today: Date, before: Model
   }
 }
 
+fn ask_budget(budget: Budget, request: Request, model: Model) -> Outcome {
+  advice = budget.ask(entry_for(model.show(:lone, request)), model.today)
+  :advice([finding(advice.judgment)])
+}
+
 // Each request has its own today, which may be earlier than the last. The first has no last.
-test "a lone Budget agrees with the model" (world: World, steps: List<(Wait?, Action)>) {
+test "a lone Budget agrees with the model" (
+  world: World,
+  steps: List<(Wait?, Action)>,
+  question: Request,
+) {
   var model = Model.new(world), budget = Budget.new(allowance_for(world.quilt))
   for at, (wait, action) in steps {
     days = if at == 0 { 0 } else { wait else 0 }
@@ -152,5 +174,6 @@ test "a lone Budget agrees with the model" (world: World, steps: List<(Wait?, Ac
     expect budget.allowance == allowance_for(model.rules[:quilt])
     expect rows_of(budget, :quilt) == model.rows
     expect_risks(budget.at_risk(model.today), model.at_risk(:quilt))
+    expect outcome_of(() => ask_budget(budget, question, model)) == model.run(:ask(:lone, question))
   }
 }

@@ -1,6 +1,6 @@
 // Carries out a budget file's lines in order, and words the answer to each.
 import printf
-import ./budget { Entry, Mistake }
+import ./budget { Entry, Judgment, Mistake }
 import ./collection { Collection, CollectionMistake, ExhibitionRefusal }
 import ./light { Lighting }
 import ./overruns { Overrun }
@@ -10,7 +10,7 @@ pub type Journal {
   collection: Collection? = none,  // The first `today` line makes it.
   pub readonly line_number: Int = 0,
   pub readonly output: Text = "",
-  pub readonly has_overrun: Bool = false,  // Some answer named a window that's over.
+  pub readonly has_overrun: Bool = false,  // Some answer, other than a try's, was over.
 }
 
 pub fn Journal.new() -> Journal { Journal {} }
@@ -49,6 +49,7 @@ fn carry_out(edit collection: Collection, next: Statement) -> Answer {
     }
     :record(object, entry) => record(edit collection, object, entry)
     :reserve(objects, entry) => reserve(edit collection, objects, entry)
+    :ask(objects, entry) => ask(collection, objects, entry)
     :cancel(object, label) => {
       freed = collection.cancel(object, label)
       Answer { lines: ["canceled {object} {label}, which frees {freed}"] }
@@ -104,6 +105,25 @@ fn reserve(edit collection: Collection, objects: [Text], entry: Entry) -> Answer
   }
 
   Answer { lines: objects.map(object => "reserved {title(object, entry)}") }
+}
+
+// Nothing is booked or refused, so even an answer of TOO MUCH leaves the exit code alone.
+fn ask(collection: Collection, objects: [Text], entry: Entry) -> Answer {
+  advice = collection.ask(objects, entry)
+  var answer = Answer {}
+  for at, object in objects {
+    answer.lines.push(judged(title(object, entry), advice.judgments[at]))
+  }
+
+  answer
+}
+
+fn judged(name: Str, judgment: Judgment) -> Text {
+  place = if judgment.is_rescue { " in place of its reservation" } else { "" }
+  match judgment.fit {
+    :spare(spare) => "fits {name}{place}: {spare} lux-hours to spare"
+    :over(worst) => "TOO MUCH {name}{place}: {describe(worst, "would have")}"
+  }
 }
 
 // Lists an object's displays and loans by their first day.

@@ -64,7 +64,12 @@ pub fn Group.objects(self) -> List<Object> {
 
 pub fn Group.names(self) -> List<Text> { @objects().map(object => "{object.name}") }
 
-pub type Step = act(Object, Action) | exhibit(Group, Request) | wait(Wait) | add(Object, Rule)
+pub type Step =
+  | act(Object, Action)
+  | exhibit(Group, Request)
+  | ask(Group, Request)
+  | wait(Wait)
+  | add(Object, Rule)
 
 // A request in full. Its lux and hours are in hundredths.
 pub data Booking { label: Label, is_loan: Bool, first: Date, last: Date, lux: Int, hours: Int }
@@ -74,7 +79,11 @@ pub type Outcome =
   | over(first: Date, last: Date, total: Int, excess: Int)
   | freed(first: Date, last: Date)
   | none_booked(List<Outcome>)
+  | advice(List<Finding>)
   | mistake(Text)
+
+// What a try finds for one object. `outcome` is done if it fits, and only then is there a spare.
+pub data Finding { outcome: Outcome, spare: Int?, is_rescue: Bool }
 
 // The model keeps a row for each day on which a display is lit.
 pub data LitDay { object: Object, label: Label, is_loan: Bool, date: Date, lux: Int, hours: Int }
@@ -143,19 +152,21 @@ pub fn Model.bookings_of(self, object: Object) -> List<Booking> {
 }
 
 // Adds up every window that touches the booking, and returns the first of the worst.
-fn verdict(rule: Rule, rows: [LitDay], booking: Booking) -> Outcome {
-  var outcome = Outcome.done, most = rule.limit()
+fn heaviest(rule: Rule, rows: [LitDay], booking: Booking) -> (Date, Date, Int) {
+  var worst = (booking.first, booking.last, -1)
   for first in days_after(booking.first, -20).through(days_after(booking.last, 20)) {
     last = days_after(first, rule.window_days() - 1)
     if not first.through(last).any(date => booking.first <= date <= booking.last) { continue }
     total = rows.filter(row => first <= row.date <= last).sum(row => row.lux * row.hours)
-    if total > most {
-      most = total
-      outcome = :over(first, last, total, total - rule.limit())
-    }
+    if total > worst.2 { worst = (first, last, total) }
   }
 
-  outcome
+  worst
+}
+
+fn verdict(rule: Rule, rows: [LitDay], booking: Booking) -> Outcome {
+  (first, last, total) = heaviest(rule, rows, booking)
+  if total > rule.limit() { :over(first, last, total, total - rule.limit()) } else { :done }
 }
 
 // Judges each booking's days from today on, and returns those that touch a window that's over.
@@ -203,6 +214,37 @@ fn Model.exhibit(edit self, group: Group, request: Request) -> Outcome {
   outcomes.first_where(outcome => outcome is :mistake(_)) else :none_booked(outcomes)
 }
 
+// The object's rows with the show's, which take the place of its label's rows from today on.
+fn Model.rows_with(self, object: Object, show: Booking) -> List<LitDay> {
+  @rows_of(object).filter(row => row.label != show.label or row.date < @today) + show.rows(object)
+}
+
+fn Model.ask(self, group: Group, request: Request) -> Outcome {
+  if @group_mistake(group) is some(mistake) { return mistake }
+  show = @show(group, request)
+  if show.first < @today { return :mistake("a reservation can't begin before today") }
+
+  var findings = List<Finding>()
+  for object in group.objects() {
+    labeled = @rows_of(object).filter(row => row.label == show.label)
+    is_rescue = labeled.any(row => row.date >= @today)
+    if not is_rescue and not labeled.is_empty() {
+      return :mistake("the object already has a display or loan with that label")
+    }
+
+    rule = @rules[object]
+    rows = @rows_with(object, show)
+    spare = rule.limit() - heaviest(rule, rows, show).2
+    findings.push(Finding {
+      outcome: verdict(rule, rows, show),
+      spare: if spare >= 0 { spare } else { none },
+      is_rescue,
+    })
+  }
+
+  :advice(findings)
+}
+
 fn Model.cancel(edit self, object: Object, label: Label) -> Outcome {
   rows = @rows_of(object).filter(row => row.label == label)
   if rows.is_empty() {
@@ -246,6 +288,7 @@ pub fn Model.run(edit self, step: Step) -> Outcome {
       :done
     }
     :exhibit(group, request) => @exhibit(group, request)
+    :ask(group, request) => @ask(group, request)
     :wait(days) if days < 0 => :mistake("today can't move backward")
     :wait(days) => {
       @today = days_after(@today, days)

@@ -31,9 +31,38 @@ pub fn worst_overrun(lightings: [Lighting], period: Period, allowance: Allowance
   claim (result is none) == fits(lightings, period, allowance)
   claim if result is some(overrun) { is_worst_overrun(overrun, lightings, period, allowance) }
 
+  if fit_of(lightings, period, allowance) is :over(overrun) { overrun } else { none }
+}
+
+// What the worst window has left of the allowance, or else how far over it is.
+pub type Fit = spare(Exposure) | over(Overrun)
+
+pub spec fn is_fit(fit: Fit, lightings: [Lighting], period: Period, allowance: Allowance) -> Bool {
+  match fit {
+    :over(overrun) => is_worst_overrun(overrun, lightings, period, allowance)
+    :spare(spare) => {
+      days = allowance.window_days
+      most = allowance.lux_hours.units - spare.units
+      spare.units >= 0
+        and (any start: Int {
+          touches(period, start, days) and light_in(lightings, start, days) == most
+        })
+        and every start: Int {
+          if touches(period, start, days) { light_in(lightings, start, days) <= most }
+        }
+    }
+  }
+}
+
+// Judges the worst window that touches `period`.
+pub fn fit_of(lightings: [Lighting], period: Period, allowance: Allowance) -> Fit {
+  claim is_fit(result, lightings, period, allowance)
+  claim (result is :spare(_)) == fits(lightings, period, allowance)
+
   window = worst_window(lightings, period, allowance.window_days)
   excess = window.exposure.units - i128(allowance.lux_hours.units)
-  if excess > 0 { Overrun { window, excess: Exposure { units: excess } } } else { none }
+  if excess <= 0 { return :spare(Exposure { units: -excess }) }
+  :over(Overrun { window, excess: Exposure { units: excess } })
 }
 
 // Returns each period's worst window, or none if it fits. Any order gives the same answers, but

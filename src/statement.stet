@@ -9,6 +9,7 @@ pub type Statement =
   | object(name: Text, Allowance)
   | record(object: Text, Entry)
   | reserve(objects: List<Text>, Entry)
+  | ask(objects: List<Text>, Entry)
   | cancel(object: Text, label: Text)
   | correct(object: Text, label: Text, Lighting)
   | allowance(object: Text, Allowance)
@@ -36,9 +37,9 @@ pub fn parse(line: Str) -> Statement? {
     ["object", name, amount, "lux-hours", "per", days, "days" | "day"] =>
       :object(name, parse_allowance(amount, days))
     ["record", object, ..] => :record(object, parse_entry(keyword, words[2..]))
-    ["reserve", ..] => {
+    ["reserve" | "try", ..] => {
       (objects, entry) = parse_exhibition(keyword, words[1..])
-      :reserve(objects, entry)
+      if keyword == "try" { :ask(objects, entry) } else { :reserve(objects, entry) }
     }
     ["cancel", object, label] => :cancel(object, label)
     ["correct", object, label, ..] => :correct(object, label, parse_lighting(keyword, words[3..]))
@@ -56,12 +57,12 @@ fn wrong_form(keyword: Str) -> BadLine {
     "today" => "expected: today DATE"
     "object" => "expected: object NAME N lux-hours per N days"
     "record" => "expected: record OBJECT display|loan LABEL {lighting_form}"
-    "reserve" => "expected: reserve OBJECT... display|loan LABEL {lighting_form}"
+    "reserve" | "try" => "expected: {keyword} OBJECT... display|loan LABEL {lighting_form}"
     "cancel" => "expected: cancel OBJECT LABEL"
     "correct" => "expected: correct OBJECT LABEL {lighting_form}"
     "allowance" => "expected: allowance OBJECT N lux-hours per N days"
     "list" => "expected: list OBJECT"
-    else => "expected today, object, record, reserve, cancel, correct, allowance or list, but found '{keyword}'"
+    else => "expected today, object, record, reserve, try, cancel, correct, allowance or list, but found '{keyword}'"
   }
 
   BadLine { message }

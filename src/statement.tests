@@ -28,15 +28,17 @@ test "an exhibition has one or more objects, which may have any names" {
   expect parse("reserve loan quilt display {details}")
     == :reserve(["loan", "quilt", "display"], show)
   expect parse("reserve display {details}") == :reserve(["display"], show)
-  expect complaint("reserve {details}")
-    == "expected: reserve OBJECT... display|loan LABEL DATE to DATE N lux N hours"
+  expect parse("try loan display {details}") == :ask(["loan", "display"], show)
+  keyword = each("reserve", "try")
+  expect complaint("{keyword} {details}")
+    == "expected: {keyword} OBJECT... display|loan LABEL DATE to DATE N lux N hours"
   expect complaint("record quilt lace {details}")
     == "expected: record OBJECT display|loan LABEL DATE to DATE N lux N hours"
 }
 
 test "a line of the wrong form says what was expected" {
   expect complaint("book quilt")
-    == "expected today, object, record, reserve, cancel, correct, allowance or list, but found 'book'"
+    == "expected today, object, record, reserve, try, cancel, correct, allowance or list, but found 'book'"
   expect complaint("today") == "expected: today DATE"
   expect complaint("object quilt 15000 365") == "expected: object NAME N lux-hours per N days"
   expect complaint("cancel quilt") == "expected: cancel OBJECT LABEL"
