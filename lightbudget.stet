@@ -5,6 +5,7 @@ pub module
 import ./src/budget
 import ./src/collection
 import ./src/light
+import ./src/offers
 import ./src/overruns
 import ./src/windows
 
@@ -22,6 +23,7 @@ pub type Mistake = budget.Mistake
 pub type Refusal = budget.Refusal
 pub type Risk = budget.Risk
 
+pub type Offers = offers.Offers
 pub type Fit = overruns.Fit
 pub type Overrun = overruns.Overrun
 pub type Window = windows.Window

@@ -4,6 +4,7 @@
 // latest that it was given, so a day that has been lit can never be canceled by backdating.
 import time { Date, DayNumber }
 import ./light { Allowance, Lighting, Period, light_from, light_in, light_on }
+import ./offers { Offers, offers_for }
 import ./overruns {
   Fit, Overrun, fit_of, fits, is_fit, is_worst_overrun, worst_overrun, worst_overruns,
 }
@@ -34,8 +35,8 @@ pub data Risk { entry: Entry, worst: Overrun }
 // has its label.
 pub data Judgment { fit: Fit, is_rescue: Bool }
 
-// The answer to asking about a display or loan.
-pub data Advice { judgment: Judgment }
+// The answer to asking about a display or loan. It has offers only if that doesn't fit.
+pub data Advice { judgment: Judgment, offers: Offers? }
 
 pub type Budget {
   pub readonly allowance: Allowance,
@@ -471,11 +472,14 @@ internal fn Budget.judge(self, entry: Entry, today: Date) -> Judgment fails Mist
   }
 }
 
-// Says whether a display or loan would fit. If a reservation with days left has its label, it's
-// judged as if that had just been canceled. Asking changes nothing, not even the budget's date.
+// Says whether a display or loan would fit, and if not, what would. If a reservation with days left
+// has its label, it's judged as if that had just been canceled. Asking changes nothing, not even
+// the budget's date.
 pub fn Budget.ask(self, entry: Entry, today: Date) -> Advice fails Mistake {
   claim succeeds == @can_ask(entry, today.day_number())
   claim if succeeds { @is_judgment(result.judgment, entry, today) }
 
-  Advice { judgment: @judge(entry, today) }
+  judgment = @judge(entry, today)
+  if judgment.fit is :spare(_) { return Advice { judgment, offers: none } }
+  Advice { judgment, offers: offers_for([@after_canceling(entry.label, today)], entry.lighting) }
 }

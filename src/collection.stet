@@ -4,6 +4,7 @@
 import time { Date }
 import ./budget { Budget, Entry, Judgment, Mistake, Refusal, Risk }
 import ./light { Allowance, Lighting, Period, light_on }
+import ./offers { Offers, offers_for }
 import ./overruns { Overrun, fits, is_worst_overrun }
 
 // A request that makes no sense for this collection. It changes nothing.
@@ -20,7 +21,8 @@ pub table CollectionMistake | message: Str {
 pub data ExhibitionRefusal { overruns: List<Overrun?> }
 
 // The answer to asking about an exhibition. It has a judgment for each object, in the order named.
-pub data ExhibitionAdvice { judgments: List<Judgment> }
+// It has offers only if some object doesn't fit, and each of those fits them all.
+pub data ExhibitionAdvice { judgments: List<Judgment>, offers: Offers? }
 
 // `today` is the first day whose lights haven't been on yet.
 pub type Collection { pub readonly today: Date, pub readonly budgets: Map<Text, Budget> }
@@ -299,8 +301,9 @@ pub fn Collection.at_risk(self, object: Str) -> List<Risk> fails Mistake | Colle
   @budget(object).at_risk(@today)
 }
 
-// Says whether a display or loan would fit each of the objects, and changes nothing. An object
-// whose reservation has that label, and has days left, is judged as if that had just been canceled.
+// Says whether a display or loan would fit each of the objects, and if not, what would. It changes
+// nothing. An object whose reservation has that label, and has days left, is judged as if that had
+// just been canceled.
 pub fn Collection.ask(self, objects: [Text], entry: Entry) -> ExhibitionAdvice
     fails Mistake | CollectionMistake {
   claim succeeds
@@ -313,5 +316,11 @@ pub fn Collection.ask(self, objects: [Text], entry: Entry) -> ExhibitionAdvice
   }
 
   @check_group(objects)
-  ExhibitionAdvice { judgments: objects.map(object => @budgets[object].judge(entry, @today)) }
+  judgments = objects.map(object => @budgets[object].judge(entry, @today))
+  if judgments.all(judgment => judgment.fit is :spare(_)) {
+    return ExhibitionAdvice { judgments, offers: none }
+  }
+
+  budgets = objects.map(object => @budgets[object].after_canceling(entry.label, @today))
+  ExhibitionAdvice { judgments, offers: offers_for(budgets, entry.lighting) }
 }

@@ -71,6 +71,11 @@ fn finding_text(object: Object, show: Booking, finding: Finding) -> Text {
   "TOO MUCH {name}: {overrun}"
 }
 
+fn offer_text(at: Int, offer: Booking?) -> Text {
+  kind = ["shorter", "dimmer", "fewer hours"][at]
+  if offer is some(show) { "{kind}: {dates_and_light(show)}" } else { "{kind}: none" }
+}
+
 fn answers_for(step: Step, outcome: Outcome, before: Model) -> List<Text> {
   match step {
     :act(object, :record(request)) => {
@@ -99,9 +104,10 @@ fn answers_for(step: Step, outcome: Outcome, before: Model) -> List<Text> {
       overrun = overrun_text(outcomes[at], "would have") else return "NOT BOOKED {name}"
       "REFUSED {name}: {overrun}"
     })
-    :ask(group, request) if outcome is :advice(findings) => {
+    :ask(group, request) if outcome is :advice(findings, offers) => {
       show = before.show(group, request)
       List.filled_by(findings.size, at => finding_text(group.objects()[at], show, findings[at]))
+        + List.filled_by(offers.size, at => offer_text(at, offers[at]))
     }
     else => []
   }

@@ -9,6 +9,7 @@ import ./model {
   Action, Booking, Finding, Label, LitDay, Model, Object, Outcome, Request, Rule, Step, Wait, World,
   days_after,
 }
+import ./offers { Offers }
 import ./overruns { Overrun }
 
 fn allowance_for(rule: Rule) -> Allowance {
@@ -35,19 +36,19 @@ fn entry_for(booking: Booking) -> Entry {
 fn first_of(period: Period) -> Date { Date.from_day_number(period.first) }
 fn last_of(period: Period) -> Date { Date.from_day_number(period.last) }
 
-fn rows_of(budget: Budget, object: Object) -> List<LitDay> {
-  budget.entries.flat_map(entry => {
-    booking = Booking {
-      label: Label.from_name(entry.label) else panic("the test made that label"),
-      is_loan: entry.kind is :loan,
-      first: first_of(entry.lighting.period),
-      last: last_of(entry.lighting.period),
-      lux: entry.lighting.lux.units,
-      hours: entry.lighting.hours.units,
-    }
+fn booking_for(entry: Entry) -> Booking {
+  Booking {
+    label: Label.from_name(entry.label) else panic("the test made that label"),
+    is_loan: entry.kind is :loan,
+    first: first_of(entry.lighting.period),
+    last: last_of(entry.lighting.period),
+    lux: entry.lighting.lux.units,
+    hours: entry.lighting.hours.units,
+  }
+}
 
-    booking.rows(object)
-  })
+fn rows_of(budget: Budget, object: Object) -> List<LitDay> {
+  budget.entries.flat_map(entry => booking_for(entry).rows(object))
 }
 
 fn verdict(overrun: Overrun?) -> Outcome {
@@ -69,6 +70,13 @@ fn finding(judgment: Judgment) -> Finding {
     :spare(spare) => Finding { outcome: :done, spare: Int(spare.units), is_rescue }
     :over(worst) => Finding { outcome: verdict(worst), spare: none, is_rescue }
   }
+}
+
+fn offered(offers: Offers?, entry: Entry) -> List<Booking?> {
+  each = offers else return []
+  [each.shorter, each.dimmer, each.fewer_hours].map(offer => {
+    offer.map(lighting => booking_for(Entry { ..entry, lighting }))
+  })
 }
 
 fn outcome_of(call: fn() -> Outcome fails Refusal | Mistake | CollectionMistake) -> Outcome {
@@ -105,8 +113,9 @@ fn run_in_collection(edit collection: Collection, step: Step, before: Model) -> 
       }
     }
     :ask(group, request) => {
-      advice = collection.ask(group.names(), entry_for(before.show(group, request)))
-      return :advice(advice.judgments.map(finding))
+      entry = entry_for(before.show(group, request))
+      advice = collection.ask(group.names(), entry)
+      return :advice(advice.judgments.map(finding), offered(advice.offers, entry))
     }
     :wait(days) => collection.advance_to(days_after(before.today, days))
     :add(object, rule) => collection.add_object(object.name, allowance_for(rule))
@@ -153,8 +162,9 @@ fn run_in_budget(edit budget: Budget, action: Action, today: Date, before: Model
 }
 
 fn ask_budget(budget: Budget, request: Request, model: Model) -> Outcome {
-  advice = budget.ask(entry_for(model.show(:lone, request)), model.today)
-  :advice([finding(advice.judgment)])
+  entry = entry_for(model.show(:lone, request))
+  advice = budget.ask(entry, model.today)
+  :advice([finding(advice.judgment)], offered(advice.offers, entry))
 }
 
 // Each request has its own today, which may be earlier than the last. The first has no last.

@@ -115,8 +115,18 @@ fn ask(collection: Collection, objects: [Text], entry: Entry) -> Answer {
     answer.lines.push(judged(title(object, entry), advice.judgments[at]))
   }
 
+  if advice.offers is some(offers) {
+    answer.lines += [
+      offered("shorter", offers.shorter),
+      offered("dimmer", offers.dimmer),
+      offered("fewer hours", offers.fewer_hours),
+    ]
+  }
+
   answer
 }
+
+fn offered(kind: Str, offer: Lighting?) -> Text { "{kind}: {offer.map(terms) else "none"}" }
 
 fn judged(name: Str, judgment: Judgment) -> Text {
   place = if judgment.is_rescue { " in place of its reservation" } else { "" }
@@ -133,13 +143,13 @@ fn list(collection: Collection, object: Str) -> Answer {
     return Answer { lines: ["{object} has no displays or loans"] }
   }
 
-  lines = entries.map(entry => {
-    lux = entry.lighting.lux.text().without_trailing_zeros()
-    hours = entry.lighting.hours.text().without_trailing_zeros()
-    "{title(object, entry)} {entry.lighting.period} {lux} lux {hours} hours"
-  })
+  Answer { lines: entries.map(entry => "{title(object, entry)} {terms(entry.lighting)}") }
+}
 
-  Answer { lines }
+fn terms(lighting: Lighting) -> Text {
+  lux = lighting.lux.text().without_trailing_zeros()
+  hours = lighting.hours.text().without_trailing_zeros()
+  "{lighting.period} {lux} lux {hours} hours"
 }
 
 fn title(object: Str, entry: Entry) -> Text { "{object} {entry.kind.name} {entry.label}" }

@@ -79,7 +79,7 @@ pub type Outcome =
   | over(first: Date, last: Date, total: Int, excess: Int)
   | freed(first: Date, last: Date)
   | none_booked(List<Outcome>)
-  | advice(List<Finding>)
+  | advice(List<Finding>, offers: List<Booking?>)
   | mistake(Text)
 
 // What a try finds for one object. `outcome` is done if it fits, and only then is there a spare.
@@ -219,6 +219,32 @@ fn Model.rows_with(self, object: Object, show: Booking) -> List<LitDay> {
   @rows_of(object).filter(row => row.label != show.label or row.date < @today) + show.rows(object)
 }
 
+fn Model.accepts(self, group: Group, show: Booking) -> Bool {
+  group.objects().all(object => verdict(@rules[object], @rows_with(object, show), show) is :done)
+}
+
+// Returns the accepted show with the largest amount from 1 to `most`. There are too many amounts to
+// try them all, so it halves the range.
+fn Model.largest(self, group: Group, most: Int, with_amount: fn(Int) -> Booking) -> Booking? {
+  var good = 0, bad = most + 1
+  while bad - good > 1 {
+    middle = (good + bad) / 2
+    if @accepts(group, with_amount(middle)) { good = middle } else { bad = middle }
+  }
+
+  if good == 0 { none } else { with_amount(good) }
+}
+
+// Returns the offers in the order that they're printed.
+fn Model.offers(self, group: Group, show: Booking) -> List<Booking?> {
+  closings = show.first.through(show.last).map(last => Booking { ..show, last })
+  [
+    closings.filter(each => @accepts(group, each)).last(),
+    @largest(group, show.lux, lux => Booking { ..show, lux }),
+    @largest(group, show.hours, hours => Booking { ..show, hours }),
+  ]
+}
+
 fn Model.ask(self, group: Group, request: Request) -> Outcome {
   if @group_mistake(group) is some(mistake) { return mistake }
   show = @show(group, request)
@@ -242,7 +268,8 @@ fn Model.ask(self, group: Group, request: Request) -> Outcome {
     })
   }
 
-  :advice(findings)
+  if findings.all(finding => finding.outcome is :done) { return :advice(findings, []) }
+  :advice(findings, @offers(group, show))
 }
 
 fn Model.cancel(edit self, object: Object, label: Label) -> Outcome {

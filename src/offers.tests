@@ -1,0 +1,59 @@
+// Compares the offers with a search that tries every candidate, from the best to the worst.
+import time { Date }
+import ./budget { Entry }
+import ./light { Allowance, LuxHours }
+import ./samples { Era, Few, Show, lit }
+
+data Object { shows: List<Show>, limit: u8, extra_days: Few }
+
+// The allowance comes last, so that some windows may be over it.
+fn Object.budget(self, era: Era) -> Budget {
+  today = Date.from_day_number(era.first)
+  var budget = Budget.new(Allowance { lux_hours: 1_000_000, window_days: 1 })
+  for at, show in @shows {
+    budget.reserve(Entry { label: "{at}", kind: :loan, lighting: show.lighting(era) }, today)
+  }
+
+  allowance = Allowance { lux_hours: LuxHours(@limit), window_days: @extra_days + 1 }
+  budget.change_allowance(allowance, today)
+  budget
+}
+
+fn first_fit(budgets: [Budget], count: Int, candidate: fn(Int) -> Lighting) -> Lighting? {
+  for step in 1..count {
+    lighting = candidate(step)
+    if budgets.all(budget => budget.overrun_with(lighting) is none) { return lighting }
+  }
+
+  none
+}
+
+test "each offer is the first candidate that fits every object" (
+  era: Era,
+  objects: (Object, Object?, Object?),
+  show: Show,
+) {
+  budgets = [some(objects.0), objects.1, objects.2].filter_map(object => object?.budget(era))
+  asked = show.lighting(era)
+  Period { first, last } = asked.period
+  offers = offers_for(budgets, asked)
+  expect offers.shorter == first_fit(budgets, last - first + 1, step => {
+    Lighting { ..asked, period: Period { first, last: last - step } }
+  })
+
+  expect offers.dimmer == first_fit(budgets, asked.lux.units, step => {
+    Lighting { ..asked, lux: Lux(AnyLux.units(asked.lux.units - step)) }
+  })
+
+  expect offers.fewer_hours == first_fit(budgets, asked.hours.units, step => {
+    Lighting { ..asked, hours: DailyHours(AnyHours.units(asked.hours.units - step)) }
+  })
+}
+
+test "an absurd show gets exact offers, and doesn't overflow" {
+  budget = Budget.new(Allowance { lux_hours: 876_000_000_000_000, window_days: 365 })
+  sun = lit("2027-01-01", "9999-12-31", 90_000_000_000_000_000, 24)
+  offers = offers_for([budget], sun)
+  expect offers.dimmer == Lighting { ..sun, lux: 100_000_000_000 }
+  expect offers.shorter is none and offers.fewer_hours is none
+}
