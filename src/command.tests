@@ -72,7 +72,7 @@ fn finding_text(object: Object, show: Booking, finding: Finding) -> Text {
 }
 
 fn offer_text(at: Int, offer: Booking?) -> Text {
-  kind = ["shorter", "dimmer", "fewer hours"][at]
+  kind = ["shorter", "dimmer", "fewer hours", "later"][at]
   if offer is some(show) { "{kind}: {dates_and_light(show)}" } else { "{kind}: none" }
 }
 

@@ -74,7 +74,7 @@ fn finding(judgment: Judgment) -> Finding {
 
 fn offered(offers: Offers?, entry: Entry) -> List<Booking?> {
   each = offers else return []
-  [each.shorter, each.dimmer, each.fewer_hours].map(offer => {
+  [each.shorter, each.dimmer, each.fewer_hours, each.later].map(offer => {
     offer.map(lighting => booking_for(Entry { ..entry, lighting }))
   })
 }

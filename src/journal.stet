@@ -120,6 +120,7 @@ fn ask(collection: Collection, objects: [Text], entry: Entry) -> Answer {
       offered("shorter", offers.shorter),
       offered("dimmer", offers.dimmer),
       offered("fewer hours", offers.fewer_hours),
+      offered("later", offers.later),
     ]
   }
 

@@ -235,6 +235,22 @@ fn Model.largest(self, group: Group, most: Int, with_amount: fn(Int) -> Booking)
   if good == 0 { none } else { with_amount(good) }
 }
 
+// No reservation ends more than 11 days after today, and no window is longer than 10. So if a show
+// can't open within 25 days, it never can.
+fn Model.postponed(self, group: Group, show: Booking) -> Booking? {
+  for days in 1..=25 {
+    moved = Booking {
+      ..show,
+      first: days_after(show.first, days),
+      last: days_after(show.last, days),
+    }
+
+    if @accepts(group, moved) { return moved }
+  }
+
+  none
+}
+
 // Returns the offers in the order that they're printed.
 fn Model.offers(self, group: Group, show: Booking) -> List<Booking?> {
   closings = show.first.through(show.last).map(last => Booking { ..show, last })
@@ -242,6 +258,7 @@ fn Model.offers(self, group: Group, show: Booking) -> List<Booking?> {
     closings.filter(each => @accepts(group, each)).last(),
     @largest(group, show.lux, lux => Booking { ..show, lux }),
     @largest(group, show.hours, hours => Booking { ..show, hours }),
+    @postponed(group, show),
   ]
 }
 

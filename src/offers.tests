@@ -2,7 +2,7 @@
 import time { Date }
 import ./budget { Entry }
 import ./light { Allowance, LuxHours }
-import ./samples { Era, Few, Show, lit }
+import ./samples { Era, Few, Show, date, lit }
 
 data Object { shows: List<Show>, limit: u8, extra_days: Few }
 
@@ -48,6 +48,20 @@ test "each offer is the first candidate that fits every object" (
   expect offers.fewer_hours == first_fit(budgets, asked.hours.units, step => {
     Lighting { ..asked, hours: DailyHours(AnyHours.units(asked.hours.units - step)) }
   })
+
+  // After 100 days, every window is dark, so one opening is as good as the next.
+  expect offers.later == first_fit(budgets, min(100, light.last_calendar_day - last + 1), step => {
+    Lighting { ..asked, period: Period { first: first + step, last: last + step } }
+  })
+}
+
+test "a later show may end on the calendar's last day, but not after it" {
+  var budget = Budget.new(Allowance { lux_hours: 400, window_days: 1 })
+  hall = Entry { label: "hall", kind: :display, lighting: lit("2027-01-06", "9999-12-29", 50, 8) }
+  budget.reserve(hall, date("2027-01-06"))
+  expect offers_for([budget], lit("2028-06-01", "2028-06-02", 50, 8)).later
+    == lit("9999-12-30", "9999-12-31", 50, 8)
+  expect offers_for([budget], lit("2028-06-01", "2028-06-03", 50, 8)).later is none
 }
 
 test "an absurd show gets exact offers, and doesn't overflow" {
@@ -55,5 +69,5 @@ test "an absurd show gets exact offers, and doesn't overflow" {
   sun = lit("2027-01-01", "9999-12-31", 90_000_000_000_000_000, 24)
   offers = offers_for([budget], sun)
   expect offers.dimmer == Lighting { ..sun, lux: 100_000_000_000 }
-  expect offers.shorter is none and offers.fewer_hours is none
+  expect offers.shorter is none and offers.fewer_hours is none and offers.later is none
 }

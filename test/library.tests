@@ -1,7 +1,8 @@
 // Uses the library from outside, so it sees only what another project would.
 import time { Date }
 import lightbudget {
-  Allowance, Budget, Collection, CollectionMistake, Entry, Lighting, Mistake, Period, Refusal, Risk,
+  Allowance, Budget, Collection, CollectionMistake, Entry, ExhibitionRefusal, Lighting, Mistake,
+  Offers, Period, Refusal, Risk,
 }
 
 const today = Date { year: 2027, month: 1, day: 6 }
@@ -51,4 +52,20 @@ test "another project can correct the past, change an allowance and ask what's a
 
   museum.change_allowance("quilt", Allowance { ..yearly, lux_hours: 16_000 })
   expect museum.at_risk("quilt").is_empty()
+}
+
+test "another project can ask about an exhibition, and book what it's offered" {
+  var museum = Collection.new(today)
+  objects: List<Text> = ["quilt", "lace"]
+  for object in objects { museum.add_object(object, yearly) }
+  loan = loan_until(Date { year: 2027, month: 4, day: 30 })
+  expect museum.reserve_together(objects, loan) fails ExhibitionRefusal { .. }
+
+  advice = museum.ask(objects, loan)
+  expect advice.judgments.all(judgment => judgment.fit is :over(_))
+  expect museum.budget("lace").ask(loan, today).offers == advice.offers
+  offers: Offers = advice.offers else panic("the loan is too long")
+  shorter = offers.shorter else panic("a shorter loan fits")
+  expect "{shorter.period}" == "2027-03-01 to 2027-04-06"
+  museum.reserve_together(objects, Entry { ..loan, lighting: shorter })
 }
