@@ -80,3 +80,47 @@ awk 'BEGIN {
 expect_ending 1 "line 4004: AT RISK quilt loan last: 0000-01-01 to 9999-12-31 would have\
  1,600,400 lux-hours, 1 too many"
 [ "$(grep -c 'AT RISK' out)" = 2001 ]
+
+# The widest try, beside a loan that fills the calendar. One more hundredth of a lux, for 24 hours on
+# each of 3,652,425 days, would be 876,582 lux-hours.
+cat > in <<'END'
+today 0000-01-01
+object quilt 4529007 lux-hours per 3652425 days
+reserve quilt loan all 0000-01-01 to 9999-12-31 1 lux 1 hour
+try quilt display sun 0000-01-01 to 9999-12-31 92233720368547758.07 lux 24 hours
+END
+expect_ending 0 "line 4: later: none"
+grep -qx "line 4: dimmer: 0000-01-01 to 9999-12-31 0.01 lux 24 hours" out
+
+# 20 objects on show until 9999, and 200 tries of them all. The window that ends with the new show has
+# room for it once 40 of its days are after the old one.
+awk 'BEGIN {
+  print "today 2027-01-06"
+  for (i = 1; i <= 20; i++) { print "object o" i " 30000 lux-hours per 365 days"; all = all " o" i }
+  print "reserve" all " display hall 2027-01-06 to 9999-06-30 10 lux 8 hours"
+  for (i = 1; i <= 200; i++) print "try" all " display gala 2028-06-01 to 2028-06-10 50 lux 8 hours"
+}' > in
+expect_ending 0 "line 222: later: 9999-07-31 to 9999-08-09 50 lux 8 hours"
+
+# An exhibition of 10,000 objects, each of which is away in a different half year, so that the first
+# gap that they share is 5,000 years off. It's refused now, and booked then.
+awk 'function ask(keyword, dates) {
+  printf "%s", keyword
+  for (i = 9999; i >= 0; i--) printf " o%d", i
+  print " display grand " dates " 50 lux 8 hours"
+}
+BEGIN {
+  print "today 2027-01-06"
+  for (i = 0; i < 10000; i++) {
+    year = 2028 + int(i / 2)
+    print "object o" i " 4000 lux-hours per 365 days"
+    date = year (i % 2 ? "-07-01" : "-01-01")
+    print "reserve o" i " loan away " date " to " date " 500 lux 8 hours"
+  }
+  ask("reserve", "2028-01-01 to 2028-01-10")
+  ask("try", "2028-01-01 to 2028-01-10")
+  ask("reserve", "7028-06-30 to 7028-07-09")
+}' > in
+expect_ending 1 "line 20004: reserved o0 display grand"
+grep -qx "line 20003: later: 7028-06-30 to 7028-07-09 50 lux 8 hours" out
+[ "$(grep -c 'NOT BOOKED' out)" = 9997 ]
