@@ -223,12 +223,20 @@ pub fn Budget.reserve(edit self, entry: Entry, today: Date) fails Refusal | Mist
   @entries.push(entry)
 }
 
+// Whether this is `before` with `entry` safely added.
+internal spec fn Budget.has_booked(self, before: Budget, entry: Entry, today: Date) -> Bool {
+  @entries == before.entries + [entry]
+    and @allowance == before.allowance
+    and @first_unlit == today.day_number()
+    and @remembers(before, @first_unlit)
+    and @books_safely(before, @first_unlit)
+}
+
 // Books what's already known to fit. An exhibition judges all of its objects first, and this can't
 // fail partway through them.
 internal fn Budget.reserve_checked(edit self, entry: Entry, today: Date) {
   proved require @can_request(entry, today.day_number()) and @has_room_for(entry.lighting)
-  claim @first_unlit == today.day_number()
-  claim @entries == old @entries + [entry] and @allowance == old @allowance
+  claim @has_booked(old self, entry, today)
 
   @first_unlit = today.day_number()
   @entries.push(entry)

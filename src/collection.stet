@@ -179,7 +179,9 @@ fn Collection.check_group(self, objects: [Text]) fails CollectionMistake {
 
   if objects.is_empty() { fail CollectionMistake.no_objects }
   var named = Set<Text>()
-  for object in objects {
+  for at, object in objects {
+    invariant every name: Text { named.has(name) == objects[..at].has(name) }
+
     if not @budgets.has(object) { fail CollectionMistake.unknown_object }
     if named.has(object) { fail CollectionMistake.named_twice }
     named.add(object)
@@ -218,7 +220,21 @@ pub fn Collection.reserve_together(edit self, objects: [Text], entry: Entry)
   for object in objects { @budgets[object].check_request(entry, @today) }
   overruns = objects.map(object => @budgets[object].overrun_with(entry.lighting))
   if overruns.any(overrun => overrun is not none) { fail ExhibitionRefusal { overruns } }
-  for object in objects { @budgets[object].reserve_checked(entry, @today) }
+
+  for at, object in objects {
+    invariant @today == old @today
+    invariant every name: Text {
+      objects[..at].has(name) or @budgets.get(name) == before.get(name)
+    }
+
+    invariant every i in 0..at {
+      @budgets.get(objects[i]) is some(after)
+        and after.has_booked(before[objects[i]], entry, @today)
+    }
+
+    prove @budgets.get(object) == before.get(object)
+    @budgets[object].reserve_checked(entry, @today)
+  }
 }
 
 // Cancels a reservation from today on, and returns the days that this frees.

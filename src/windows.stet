@@ -118,7 +118,7 @@ pub fn worst_window(lightings: [Lighting], period: Period, days: WindowDays) -> 
   worst
 }
 
-proof fn window_slides(lightings: [Lighting], start: Int, days: Int) {
+pub proof fn window_slides(lightings: [Lighting], start: Int, days: Int) {
   require days >= 1
   claim light_in(lightings, start, days)
     == light_in(lightings, start - 1, days)
