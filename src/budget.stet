@@ -466,6 +466,9 @@ pub spec fn Budget.is_judgment(self, judgment: Judgment, entry: Entry, today: Da
 internal fn Budget.judge(self, entry: Entry, today: Date) -> Judgment fails Mistake {
   claim succeeds == @can_ask(entry, today.day_number())
   claim if succeeds { @is_judgment(result, entry, today) }
+  claim if succeeds {
+    (result.fit is :spare(_)) == @after_canceling(entry.label, today).has_room_for(entry.lighting)
+  }
 
   @check_opening(entry.lighting.period, today)
   replaced = @find(entry.label)
@@ -486,6 +489,14 @@ internal fn Budget.judge(self, entry: Entry, today: Date) -> Judgment fails Mist
 pub fn Budget.ask(self, entry: Entry, today: Date) -> Advice fails Mistake {
   claim succeeds == @can_ask(entry, today.day_number())
   claim if succeeds { @is_judgment(result.judgment, entry, today) }
+  claim if succeeds {
+    rest = @after_canceling(entry.label, today)
+    match result.offers {
+      none => rest.has_room_for(entry.lighting)
+      some(offers) =>
+        not rest.has_room_for(entry.lighting) and offers.are_best([rest], entry.lighting)
+    }
+  }
 
   judgment = @judge(entry, today)
   if judgment.fit is :spare(_) { return Advice { judgment, offers: none } }

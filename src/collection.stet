@@ -4,7 +4,7 @@
 import time { Date }
 import ./budget { Budget, Entry, Judgment, Mistake, Refusal, Risk }
 import ./light { Allowance, Lighting, Period, light_on }
-import ./offers { Offers, offers_for }
+import ./offers { Offers, fits_all, offers_for }
 import ./overruns { Overrun, fits, is_worst_overrun }
 
 // A request that makes no sense for this collection. It changes nothing.
@@ -328,6 +328,14 @@ pub fn Collection.ask(self, objects: [Text], entry: Entry) -> ExhibitionAdvice
   claim if succeeds {
     result.judgments.size == objects.size and every i, object in objects {
       @budgets[object].is_judgment(result.judgments[i], entry, @today)
+    }
+  }
+
+  claim if succeeds {
+    rests = objects.map(object => @budgets[object].after_canceling(entry.label, @today))
+    match result.offers {
+      none => fits_all(rests, entry.lighting)
+      some(offers) => not fits_all(rests, entry.lighting) and offers.are_best(rests, entry.lighting)
     }
   }
 
