@@ -250,6 +250,11 @@ pub fn Collection.cancel(edit self, object: Str, label: Str) -> Period
   claim if fails { @is_unchanged_from(old self, object) }
   claim @keeps_others(old self, object)
 
+  // It leaves just what a rescue was judged against.
+  claim if succeeds {
+    @budgets[object] == (old @budgets)[object].after_canceling(label, @today)
+  }
+
   // The harms: another booking is lost, or light that has fallen is forgotten.
   claim if succeeds {
     every entry in (old @budgets)[object].entries {
