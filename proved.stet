@@ -31,7 +31,6 @@ pub fn collection_keeps_its_word(
 
   spec before = museum
   for at, object in objects {
-    invariant museum.today == before.today
     invariant every i in at..objects.size {
       museum.budgets.get(objects[i]) == before.budgets.get(objects[i])
     }

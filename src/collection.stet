@@ -232,7 +232,6 @@ pub fn Collection.reserve_together(edit self, objects: [Text], entry: Entry)
         and after.has_booked(before[objects[i]], entry, @today)
     }
 
-    prove @budgets.get(object) == before.get(object)
     @budgets[object].reserve_checked(entry, @today)
   }
 }

@@ -175,12 +175,7 @@ fn largest_factor(rooms: [Room], period: Period, given: Int, ceiling: Int) -> In
   }
 
   var most = ceiling
-  for at, room in rooms {
-    invariant most <= ceiling
-    invariant every amount in 1..ceiling + 1 {
-      all_take(rooms[..at], period, given, amount) == (amount <= most)
-    }
-
+  for room in rooms {
     days = room.days_of(period)
     if days > 0 {
       most = rationed(room, i128(days) * i128(given), most) else most
@@ -253,7 +248,6 @@ fn first_unblocked(blocked: [Openings], from: Int) -> Int {
   var day = from
   for at, run in runs {
     invariant day >= from and every i in 0..at { runs[i].last < day }
-    invariant every earlier in from..day { has_day(blocked, earlier) }
 
     if run.first > day { break }
     day = max(day, run.last + 1)

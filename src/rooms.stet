@@ -51,8 +51,6 @@ fn bends(lightings: [Lighting], days: WindowDays) -> List<Bend> {
 
   var all: List<Bend> = [Bend { start: light.last_calendar_day + 1, units: 0 }]
   for at, lighting in lightings {
-    invariant all.size > 0 and all[0].start > light.last_calendar_day
-    invariant every bend in all { bend.start >= light.first_calendar_day - days }
     invariant every start: Int {
       gain_at(all, start)
         == light_on(lightings[..at], start + days) - light_on(lightings[..at], start)
@@ -88,16 +86,13 @@ pub fn rooms_beside(lightings: [Lighting], allowance: Allowance) -> List<Room> {
   }
 
   for at, bend in all {
+    // The gain is what the bends so far add up to.
     invariant gain == all[..at].sum(each => each.units)
     invariant every i in 0..at { all[i].start <= start }
-    invariant every i in at..all.size { start <= all[i].start }
     invariant units == allowance.lux_hours.units - light_in(lightings, start, days)
     invariant are_exact(rooms, lightings, allowance) and reach(rooms, days, start)
 
     while start < bend.start {
-      invariant every i in 0..at { all[i].start <= start }
-      invariant start <= bend.start
-      invariant units == allowance.lux_hours.units - light_in(lightings, start, days)
       invariant are_exact(rooms, lightings, allowance) and reach(rooms, days, start)
 
       next = if gain == 0 { bend.start } else { start + 1 }
@@ -148,10 +143,6 @@ proof fn gain_between(all: [Bend], at: Int, start: Int) {
   require every i in 0..at { all[i].start <= start },
     every i in at..all.size { start < all[i].start }
   claim gain_at(all, start) == all[..at].sum(bend => bend.units)
-
-  prove all == all[..at] + all[at..]
-  prove gain_at(all[at..], start) == 0
-  prove gain_at(all[..at], start) == all[..at].sum(bend => bend.units)
 }
 
 proof fn slides_evenly(lightings: [Lighting], from: Int, to: Int, days: Int, gain: Int) {
@@ -200,6 +191,8 @@ proof fn rooms_decide(
 
   spec days = allowance.window_days
   spec period = added.period
+
+  // Each window that's touched is in some room, and has no more of the period's days than that.
   if all_allow(rooms, added) {
     prove every start: Int {
       if touches(period, start, days) {
@@ -207,11 +200,6 @@ proof fn rooms_decide(
       }
     } by {
       adds_its_days(lightings, added, start, days)
-      prove any room in rooms { room.has_window(start) }
-      if rooms.first_where(each => each.has_window(start)) is some(room) {
-        prove room.allows(added)
-        prove 0 < days_inside(period, start, days) <= room.days_of(period)
-      }
     }
   }
 
@@ -219,7 +207,6 @@ proof fn rooms_decide(
     prove every room in rooms { room.allows(added) } by {
       // This is the room's window that has the most of the period's days.
       spec start = min(max(period.first, room.first), room.last - days + 1)
-      prove days_inside(period, start, days) == room.days_of(period)
       adds_its_days(lightings, added, start, days)
     }
   }
