@@ -2,7 +2,8 @@
 
 A library, with a small command, that books museum objects for display only when every rolling
 period stays within the object's allowance of light, in lux-hours. A refusal names the worst window
-and its excess, so that staff can shorten the show or dim the lights.
+and its excess. Staff can ask first, and be told the longest show, the brightest lights, the most
+hours or the earliest later opening that would fit.
 
 ## The command
 
@@ -33,9 +34,9 @@ The file is the whole record, and the command saves nothing. Its lines are carri
 add new ones at the end, after a fresh `today` line, and the earlier answers stay as they were.
 
 **Never edit an old line. The program can't tell that you did.** It would decide every later line
-afresh, so a loan that has already taken place might be refused, and its light would no longer count.
-Add a `correct` or an `allowance` line at the end instead. Neither is ever refused for light, or
-changes an earlier answer. If a reserved show didn't run as booked, correct it once it has ended.
+afresh, so a loan that has already taken place might be refused, and its light would no longer
+count. Add a `correct` or an `allowance` line at the end instead. Neither is ever refused for light,
+or changes an earlier answer. If a reserved show didn't run as booked, correct it once it has ended.
 Recording it again would count it twice.
 
 | Line | What it does |
@@ -43,7 +44,8 @@ Recording it again would count it twice.
 | `today DATE` | Sets the first day whose lights haven't been on yet. It comes first, and can't move backward. |
 | `object NAME N lux-hours per N days` | Gives an object its allowance and window length. |
 | `record OBJECT display LABEL DATE to DATE N lux N hours` | Records a display that ended before today, and flags it if a window is over the allowance. Write `loan` in place of `display` for a loan. |
-| `reserve OBJECT display LABEL DATE to DATE N lux N hours` | Books a display or a `loan` that begins today or later, or refuses it. |
+| `reserve OBJECT... display LABEL DATE to DATE N lux N hours` | Books a display or a `loan` that begins today or later, for all of the objects or for none. |
+| `try OBJECT... display LABEL DATE to DATE N lux N hours` | Says whether that would fit each object, and if not, what would. It books nothing. |
 | `cancel OBJECT LABEL` | Cancels a reservation from today on. Its days before today still count. |
 | `correct OBJECT LABEL DATE to DATE N lux N hours` | Replaces the dates and lights of a display or loan that ended before today, and flags it like a record. The new dates have to end before today too. |
 | `allowance OBJECT N lux-hours per N days` | Gives an object a new allowance and window length. Every later line judges all of its light by them, past light too. |
@@ -68,10 +70,44 @@ it also prints:
     line 10: corrected quilt display autumn, OVER THE ALLOWANCE: 2026-11-20 to 2027-11-19 has 16,900 lux-hours, 1,900 too many
     line 10: AT RISK quilt loan lyon: 2026-11-20 to 2027-11-19 would have 16,900 lux-hours, 1,900 too many
 
+### Asking what would fit
+
+If season.txt had this as its line 5:
+
+    try quilt display spring 2027-03-01 to 2027-03-10 50 lux 8 hours
+
+it would print:
+
+    line 5: TOO MUCH quilt display spring: 2026-12-01 to 2027-11-30 would have 16,000 lux-hours, 1,000 too many
+    line 5: shorter: 2027-03-01 to 2027-03-07 50 lux 8 hours
+    line 5: dimmer: 2027-03-01 to 2027-03-10 37.5 lux 8 hours
+    line 5: fewer hours: 2027-03-01 to 2027-03-10 50 lux 6 hours
+    line 5: later: 2028-10-24 to 2028-11-02 50 lux 8 hours
+
+Each object gets a line, in the order named. One that fits gets a line like `fits quilt loan lyon:
+3,000 lux-hours to spare`, which is what its worst window would have left. If any doesn't fit, the
+four offers follow, once. Each changes just one thing, as little as it can, and fits every object
+named. It's `none` if no such change would do. Offers weigh only light, so one may share days with
+another booking.
+
+To see how to save a reservation that's at risk, try new dates or lights under its label. That
+object is judged as if the reservation had just been canceled, and its line says `in place of its
+reservation`. To take an offer, cancel the reservation and reserve again. If it had begun, it keeps
+its label, so use a new one.
+
+### Booking an exhibition
+
+If every object in a `reserve` line fits, each gets a reservation of its own, which is canceled or
+corrected by itself. Otherwise none is booked, and no label is taken. Each that doesn't fit is
+`REFUSED`, and each that does is `NOT BOOKED`. No object may be named twice, in a `reserve` or a
+`try`.
+
+### Exit codes
+
 It exits with 0 if all went well, and with 1 if a booking was refused, a record or a correction was
-flagged, or a reservation was at risk. If the file can't be read or a line makes no sense, it prints
-only that error and exits with 2. It exits with 3 if its output was lost, or quietly with 141 if its
-reader went away.
+flagged, or a reservation was at risk. A try that's too much doesn't count. If the file can't be
+read or a line makes no sense, it prints only that error and exits with 2. It exits with 3 if its
+output was lost, or quietly with 141 if its reader went away.
 
 ## The library
 
@@ -101,19 +137,28 @@ fn main() {
 
 A Collection also has `record`, `cancel`, `correct`, `change_allowance` and `advance_to`. After a
 record, a correction or a new allowance, call `museum.at_risk("quilt")`, which returns a `Risk` for
-each reservation at risk. To try other dates or lights without booking them, call
-`museum.budget("quilt").overrun_with(lighting)`. A request that makes no sense, such as one for an
-unknown object, fails with a `Mistake` or a `CollectionMistake`.
+each reservation at risk. A request that makes no sense, such as one for an unknown object, fails
+with a `Mistake` or a `CollectionMistake`.
+
+`museum.ask(["quilt", "lace"], loan)` books nothing, and returns a `Judgment` for each object, with
+`Offers` if any doesn't fit. Each offer is a `Lighting`, or none.
+`museum.reserve_together(["quilt", "lace"], loan)` books them all, or fails with an
+`ExhibitionRefusal`, which has the worst window of each that doesn't fit.
 
 A lone Budget takes `today` with each request. It remembers the latest, even from a request that
-failed, and rejects an earlier one with `Mistake.today_goes_back`. Its `at_risk(today)` rejects an
-earlier date too, but only reads, so it doesn't remember a later one.
+failed, and rejects an earlier one with `Mistake.today_goes_back`. Its `at_risk(today)` and
+`ask(entry, today)` reject an earlier date too, but only read, so they don't remember a later one.
 
 A request takes time in proportion to its length, the window's length and the object's number of
 entries. A million bookings with ten-year windows took 17 seconds, and a century of one-day records
 for one object took 13. Finding the reservations at risk usually takes one more such search, across
 them all, and at worst about two for each. One object with 4,000 reservations and then 4,000 records
 took 0.7 seconds.
+
+Asking takes one search for each object. The offers add a sort of its entries and a pass over the
+days on which its windows' light changes, however far off those are. A try of 20 objects that are on
+show until 9999 took 3 ms, and the widest possible try of one object took 0.5 seconds and 280 MB. A
+try that itself runs until 9999 takes 25 ms for each object, as a booking does.
 
 ## What's proved
 
@@ -134,18 +179,31 @@ These hold for a Collection and for a lone Budget, in every call that returns:
   changes.
 - A correction succeeds exactly when the display or loan exists, and both its old and its new dates
   end before today. It replaces that entry's dates and lights, and keeps its label, its kind, its
-  place and every other entry. No day from today on gains or loses light. It returns the worst window
-  that touches the new dates exactly when that's over the allowance.
+  place and every other entry. No day from today on gains or loses light. It returns the worst
+  window that touches the new dates exactly when that's over the allowance.
 - A new allowance for a known object is always accepted, and keeps every entry.
 - `at_risk` returns just those reservations whose days from today on touch a window that's over the
-  allowance. Each comes with the worst such window, the earliest if several tie, and its exact excess.
-- A refusal or a mistake changes no entry or allowance, and a request for one object changes no
-  other.
+  allowance. Each comes with the worst such window, the earliest if several tie, and its exact
+  excess.
+- Asking is answered exactly when the objects are known and each is named once, no day is before
+  today, and the label is new to each or is that of a reservation with days left. Each object is
+  judged as a cancel of that reservation would leave it, and gets its exact spare or the window that
+  a refusal would name. Asking can only read, so it changes nothing.
+- There are offers exactly when some object doesn't fit. Each changes only its one thing, fits every
+  object, and is the best of its kind. It's none only if no change of that kind would fit.
+- Whatever is said to fit, or is offered, is accepted if it's reserved next under a free label,
+  after canceling what it replaces (proved.stet).
+- An exhibition in a Collection is booked exactly when it names one or more objects, each once, and
+  each would accept it alone. Then each gains just that entry. Otherwise nothing changes, and a
+  refusal gives the worst window of just the objects that don't fit, in the order named.
+- A refusal or a mistake changes no entry or allowance, and a request changes no object that it
+  doesn't name.
 - Today never moves backward. A Collection accepts any date from its today on. A lone Budget fails
   any request whose today is earlier than that of a request before it, whatever is said above.
 - No method adds light from today on to a window that's then over the allowance. Only a correction
   takes light from a day before today, only `change_allowance` changes an allowance, and only a
-  cancel or a correction drops or alters an entry. A method that's added later has to prove this too.
+  cancel or a correction drops or alters an entry. A method that's added later has to prove this
+  too.
 
 And of dates:
 
@@ -161,13 +219,15 @@ compare it with a run from before the file was edited.
 ## What's only tested
 
 - Which mistake a senseless request is given.
+- How long an answer takes.
 - The order of the reservations at risk, and that each is named only once.
 - All of the command: reading the file, passing each line to the library, asking what's at risk
   after the right lines, wording the answers, printing amounts, and the exit codes.
 
 A day-by-day model (src/model.tests) checks a Collection, a lone Budget and the command's whole
 output and exit code, on generated histories. These have up to three objects, fractional amounts,
-corrections, new allowances, dates that go backward, and windows of up to ten days. Longer windows
-and large files have examples.
+corrections, new allowances, tries, exhibitions, dates that go backward, and windows of up to ten
+days. The offers are also compared with a search of every candidate, near both ends of the calendar
+too. Longer windows and large files have examples.
 
 Overflow, indexes and types' ranges that the compiler can't rule out are checked at run time.
