@@ -157,7 +157,7 @@ took 0.7 seconds.
 
 Asking takes one search for each object. The offers add a sort of its entries and a pass over the
 days on which its windows' light changes, however far off those are. A try of 20 objects that are on
-show until 9999 took 3 ms, and the widest possible try of one object took 0.5 seconds and 280 MB. A
+show until 9999 took under 3 ms, and the widest try of one object took 0.5 seconds and 280 MB. A
 try that itself runs until 9999 takes 25 ms for each object, as a booking does.
 
 ## What's proved
