@@ -1,7 +1,11 @@
 # Notes
 
 ## Open questions about the spec
-None.
+- Should one `change` be able to dim, brighten or postpone a show that has begun? The ticket gives a
+  reservation its new dates and lights "in place of its old ones". For such a show that would rewrite
+  light that has fallen, against rule 6, so it's a bad line. Staff try the rest of the show, cancel,
+  and reserve it under a new label. To allow it, a label would have to hold several stretches of
+  light, and `list` and `correct` would need a form for those.
 
 ## Rules that must always hold
 1. No booking takes my object over the allowance then in force, counting the corrected light, in any
@@ -9,8 +13,9 @@ None.
    promised.
 2. A booking that fits is accepted, even if it lands exactly on the limit.
 3. A display counts toward a window only for its days inside that window, and nothing is rounded.
-4. A refusal leaves every reservation as it was.
-5. A refusal names the worst window that the booking touches, and its exact excess.
+4. A refusal, or a change that isn't accepted, leaves every reservation as it was.
+5. A refusal names the worst window that the booking touches, and its exact excess. For a change,
+   that's the worst that its new days touch from today on.
 6. Light that has fallen on my object changes only by a correction that names that display or loan,
    and no correction or new allowance drops or alters any other.
 7. Canceling frees that booking's remaining light, and touches no other booking or object.
@@ -21,6 +26,11 @@ None.
     canceling what it replaces. Each offer is the best of its kind, and `none` means that none exists.
 11. An exhibition is booked for all of its objects or for none.
 12. Asking changes no reservation and no later answer.
+13. A change fits exactly when every window that its new days touch, from today on, would then be
+    within the allowance, even if it asks for less light than before.
+14. A reservation that I've just changed isn't at risk.
+15. A change touches no other booking or object. The reservation keeps its label, its kind and its
+    order of entry.
 
 ## Other rules
 - Loans and displays count alike. The word only tells staff which is which.
@@ -36,14 +46,20 @@ None.
 - A correction may raise or lower the light. It can't remove an entry or free its label, so one that
   never took place is corrected to 0 lux.
 - In `list`, entries with the same first day are in the order that they were entered, even after a
-  correction.
+  correction or a change.
+- A reservation that opens today hasn't begun, so all of it can be changed.
+- A change to a show that has begun has to leave each past day's lux-hours as they were. So 50 lux
+  for 8 hours may become 40 lux for 10, which `list` then shows for all of its days, and a show at
+  0 lux or 0 hours may be moved to open today or later.
+- A change to the same dates and lights is judged like any other, so it's refused if the reservation
+  is at risk.
 - A new allowance has the same limits as an object's first. It flags no window that's wholly past.
 - A reservation that's exactly on the limit isn't at risk. One at 0 lux can be.
 - Two displays of one object may share a day, and their light adds up. Nothing checks that the
   object can be in both places, or that a day has only 24 hours.
-- A refused booking doesn't take its label, so it can be tried again, and canceling or correcting it
-  is a mistake. Canceling before the first day frees the label. Canceling later keeps it, for the
-  days shown.
+- A refused booking doesn't take its label, so it can be tried again, and canceling, changing or
+  correcting it is a mistake. Canceling before the first day frees the label. Canceling later keeps
+  it, for the days shown.
 - A try rescues a reservation by its label alone, even if it says `display` where that said `loan`.
   Its answer has the try's word.
 - In a try of several objects, some may be rescued while the label is new to the others.
