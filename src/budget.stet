@@ -23,6 +23,9 @@ pub table Mistake | message: Str {
   already_over    | "that display or loan has ended, so it can't be canceled"
   today_goes_back | "today can't move backward"
   has_days_left   | "that display or loan hasn't ended, so it can't be corrected"
+  no_days_left    | "that display or loan has ended, so it can't be changed"
+  moved_into_past | "a first or last day can't be moved to before today"
+  alters_past     | "that display or loan has begun, and the light that has fallen can't be changed"
 }
 
 // A reservation that would go over the allowance. It changes no entry.
@@ -53,7 +56,7 @@ pub type Budget {
   claim every method except [change_allowance] { @allowance == old @allowance }
   claim every method except [correct] { @remembers(old self, @first_unlit) }
   claim every method { @books_safely(old self, @first_unlit) }
-  claim every method except [cancel, correct] { @keeps_entries(old self) }
+  claim every method except [cancel, change, correct] { @keeps_entries(old self) }
 
 pub fn Budget.new(allowance: Allowance) -> Budget {
   claim result.allowance == allowance and result.entries.is_empty()
@@ -370,6 +373,34 @@ pub fn Budget.correct(edit self, label: Str, lighting: Lighting, today: Date) ->
   if lighting.period.last >= @first_unlit { fail Mistake.not_over_yet }
   @entries[at].lighting = lighting
   worst_overrun(@lightings(), lighting.period, @allowance)
+}
+
+// Gives a reservation with days left new dates and lights, unless a window that its new days touch,
+// from today on, would be over the allowance. If it has begun, its earlier days have to keep their
+// light, which only a correction may change.
+pub fn Budget.change(edit self, label: Str, lighting: Lighting, today: Date)
+    fails Refusal | Mistake {
+  @advance_to(today)
+  at = @find(label) else fail Mistake.unknown_label
+  check_change(@entries[at].lighting, lighting, @first_unlit)
+
+  var changed = @lightings()
+  changed[at] = lighting
+  remaining = lighting.period.rest_from(@first_unlit)
+  if worst_overrun(changed, remaining, @allowance) is some(worst) { fail Refusal { worst } }
+  @entries[at].lighting = lighting
+}
+
+fn check_change(booked: Lighting, wanted: Lighting, now: DayNumber) fails Mistake {
+  if booked.period.last < now { fail Mistake.no_days_left }
+  is_moved = wanted.period.first != booked.period.first
+  if wanted.period.last < now or (is_moved and wanted.period.first < now) {
+    fail Mistake.moved_into_past
+  }
+
+  // A show that has begun can only move to today or later, which would leave its past days dark.
+  past_units = if is_moved { 0 } else { wanted.daily_units() }
+  if booked.period.first < now and past_units != booked.daily_units() { fail Mistake.alters_past }
 }
 
 // Gives the object a new allowance, by which all of its light is judged from now on, past light

@@ -225,3 +225,77 @@ test "a reservation can be rescued up to its last day, and its earlier days stil
   expect judgment.is_rescue and judgment.fit is :spare(spare) and "{spare}" == "200"
   expect budget.ask(show, date("2027-01-31")) fails Mistake.label_taken
 }
+
+// Changes a reservation, and says how that went.
+fn Budget.rebook(edit self, label: Str, lighting: Lighting, today: Date = new_year) -> Text {
+  before = copy @entries
+  @change(label, lighting, today) catch e {
+    expect @entries == before
+    return match e {
+      Refusal(refusal) => summary(refusal.worst)
+      Mistake(mistake) => mistake.name
+    }
+  }
+
+  "changed"
+}
+
+test "a change is judged without the light that it replaces, and may land on the limit" {
+  var budget = budget_of(12_000, 365)
+  expect budget.book("spring", lit("2027-04-01", "2027-04-30", 50, 8)) == "reserved"
+  expect budget.rebook("spring", lit("2027-04-15", "2027-05-15", 50, 8))
+    == "2026-05-16 to 2027-05-15 over by 400"
+
+  // On its first day it hasn't begun, so its dates and lights can all change.
+  may = lit("2027-05-01", "2027-05-15", 100, 8)
+  expect budget.rebook("spring", may, date("2027-04-01")) == "changed"
+  expect budget.lightings() == [may]
+}
+
+test "a change needs a reservation with days left, and moves no day into the past" {
+  var budget = budget_of(12_000, 365)
+  expect budget.book("spring", lit("2027-04-01", "2027-04-10", 50, 8)) == "reserved"
+  today = date("2027-04-10")
+  longer = lit("2027-04-01", "2027-04-11", 50, 8)
+  expect budget.rebook("summer", longer, today) == "unknown_label"
+  expect budget.rebook("spring", longer, date("2027-04-09")) == "today_goes_back"
+  expect budget.rebook("spring", lit(each("2027-03-31", "2027-04-09"), "2027-04-11", 50, 8), today)
+    == "moved_into_past"
+  expect budget.rebook("spring", lit("2027-04-01", "2027-04-09", 50, 8), today) == "moved_into_past"
+  expect budget.rebook("spring", longer, today) == "changed"
+  expect budget.rebook("spring", lit("2027-04-01", "2027-04-20", 50, 8), date("2027-04-12"))
+    == "no_days_left"
+}
+
+test "a change can't dim, brighten or drop the days that have been lit" {
+  var budget = budget_of(20_000, 365)
+  expect budget.book("spring", lit("2027-04-01", "2027-04-30", 50, 8)) == "reserved"
+  wanted = each(
+    lit("2027-04-01", "2027-04-30", 49.99, 8),
+    lit("2027-04-01", "2027-04-30", 50, 8.01),
+    lit("2027-04-02", "2027-04-30", 50, 8),
+    lit("2027-06-01", "2027-06-30", 0, 0),
+  )
+  expect budget.rebook("spring", wanted, date("2027-04-02")) == "alters_past"
+}
+
+test "a show that has begun can change in any way that keeps each past day's lux-hours" {
+  var budget = budget_of(12_000, 365)
+  expect budget.book("spring", lit("2027-04-01", "2027-04-30", 50, 8)) == "reserved"
+  expect budget.book("dark", lit("2027-04-01", "2027-04-30", 0, 8)) == "reserved"
+  today = date("2027-04-10")
+  expect budget.rebook("spring", lit("2027-04-01", "2027-04-10", 40, 10), today) == "changed"
+  expect budget.rebook("dark", lit("2027-04-01", "2027-04-29", 1, 8), today) == "alters_past"
+  expect budget.rebook("dark", lit("2027-04-10", "2027-04-29", 50, 8), today) == "changed"
+}
+
+test "a running show's change is judged only by the windows that it touches from today on" {
+  var budget = budget_of(12_000, 3)
+  expect budget.book("hall", lit("2027-01-01", "2027-01-09", 10, 1)) == "reserved"
+  expect budget.book("gala", lit("2027-01-03", "2027-01-03", 100, 1)) == "reserved"
+  budget.change_allowance(Allowance { lux_hours: 30, window_days: 3 }, new_year)
+  longer = lit("2027-01-01", "2027-01-20", 10, 1)
+  expect budget.rebook("hall", longer, date("2027-01-05")) == "2027-01-03 to 2027-01-05 over by 100"
+  expect budget.rebook("hall", longer, date("2027-01-06")) == "changed"
+  expect budget.warnings("2027-01-06").is_empty()
+}

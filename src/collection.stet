@@ -53,8 +53,8 @@ pub type Collection { pub readonly today: Date, pub readonly budgets: Map<Text, 
     }
   }
 
-  // Only canceling or correcting drops or alters a display or a loan.
-  claim every method except [cancel, correct] {
+  // Only canceling, changing or correcting drops or alters a display or a loan.
+  claim every method except [cancel, change, correct] {
     every name, before in old @budgets {
       @budgets.get(name) is some(after) and after.keeps_entries(before)
     }
@@ -295,6 +295,14 @@ pub fn Collection.correct(edit self, object: Str, label: Str, lighting: Lighting
 
   edit budget = @budgets.get(object) else fail CollectionMistake.unknown_object
   budget.correct(label, lighting, @today)
+}
+
+// Gives one object's reservation new dates and lights, or fails with a Refusal if they would be
+// over the allowance. If it has begun, its days before today have to keep their light.
+pub fn Collection.change(edit self, object: Str, label: Str, lighting: Lighting)
+    fails Refusal | Mistake | CollectionMistake {
+  edit budget = @budgets.get(object) else fail CollectionMistake.unknown_object
+  budget.change(label, lighting, @today)
 }
 
 // Gives an object a new allowance, by which all of its light is judged from now on, past light too.

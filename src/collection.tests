@@ -34,6 +34,7 @@ test "an object has to be added first" {
   expect collection.record("quilt", april()) fails CollectionMistake.unknown_object
   expect collection.cancel("quilt", "spring") fails CollectionMistake.unknown_object
   expect collection.correct("quilt", "a", april().lighting) fails CollectionMistake.unknown_object
+  expect collection.change("quilt", "a", april().lighting) fails CollectionMistake.unknown_object
   expect collection.change_allowance("quilt", yearly) fails CollectionMistake.unknown_object
   expect collection.at_risk("quilt") fails CollectionMistake.unknown_object
 }

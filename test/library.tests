@@ -69,3 +69,18 @@ test "another project can ask about an exhibition, and book what it's offered" {
   expect "{shorter.period}" == "2027-03-01 to 2027-04-06"
   museum.reserve_together(objects, Entry { ..loan, lighting: shorter })
 }
+
+test "another project can change a reservation to what it's offered" {
+  var museum = Collection.new(today)
+  museum.add_object("quilt", yearly)
+  museum.reserve("quilt", loan_until(Date { year: 2027, month: 3, day: 10 }))
+  longer = loan_until(Date { year: 2027, month: 4, day: 30 })
+  expect museum.change("quilt", "lyon", longer.lighting) fails Refusal { .. }
+
+  offer = museum.ask(["quilt"], longer).offers?.shorter else panic("a shorter loan fits")
+  var lone = copy museum.budget("quilt")
+  lone.change("lyon", offer, today)
+  museum.change("quilt", "lyon", offer)
+  expect lone.entries == [Entry { ..longer, lighting: offer }]
+  expect museum.budget("quilt").entries == lone.entries
+}
