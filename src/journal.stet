@@ -1,6 +1,6 @@
 // Carries out a budget file's lines in order, and words the answer to each.
 import printf
-import ./budget { Entry, Judgment, Mistake }
+import ./budget { Entry, Judgment, Mistake, Refusal }
 import ./collection { Collection, CollectionMistake, ExhibitionRefusal }
 import ./light { Lighting }
 import ./overruns { Overrun }
@@ -54,6 +54,7 @@ fn carry_out(edit collection: Collection, next: Statement) -> Answer {
       freed = collection.cancel(object, label)
       Answer { lines: ["canceled {object} {label}, which frees {freed}"] }
     }
+    :change(object, label, lighting) => change(edit collection, object, label, lighting)
     :correct(object, label, lighting) => correct(edit collection, object, label, lighting)
     :allowance(object, allowance) => {
       collection.change_allowance(object, allowance)
@@ -70,9 +71,7 @@ fn record(edit collection: Collection, object: Str, entry: Entry) -> Answer {
 
 fn correct(edit collection: Collection, object: Str, label: Str, lighting: Lighting) -> Answer {
   overrun = collection.correct(object, label, lighting)
-  entry = collection.budget(object).entries.first_where(each => each.label == label)
-    else panic("a corrected entry keeps its label")
-  flagged("corrected {title(object, entry)}", overrun).with_risks(collection, object)
+  flagged("corrected {title_of(collection, object, label)}", overrun).with_risks(collection, object)
 }
 
 // Answers for light that has already fallen, which can be flagged but not refused.
@@ -96,7 +95,7 @@ fn reserve(edit collection: Collection, objects: [Text], entry: Entry) -> Answer
     var answer = Answer { is_overrun: true }
     for at, object in objects {
       answer.lines.push(match refusal.overruns[at] {
-        some(worst) => "REFUSED {title(object, entry)}: {describe(worst, "would have")}"
+        some(worst) => refused(title(object, entry), worst)
         none => "NOT BOOKED {title(object, entry)}"
       })
     }
@@ -106,6 +105,17 @@ fn reserve(edit collection: Collection, objects: [Text], entry: Entry) -> Answer
 
   Answer { lines: objects.map(object => "reserved {title(object, entry)}") }
 }
+
+fn change(edit collection: Collection, object: Str, label: Str, lighting: Lighting) -> Answer {
+  collection.change(object, label, lighting) catch Refusal(refusal) {
+    name = title_of(collection, object, label)
+    return Answer { lines: [refused(name, refusal.worst)], is_overrun: true }
+  }
+
+  Answer { lines: ["changed {title_of(collection, object, label)}"] }
+}
+
+fn refused(name: Str, worst: Overrun) -> Text { "REFUSED {name}: {describe(worst, "would have")}" }
 
 // Nothing is booked or refused, so even an answer of TOO MUCH leaves the exit code alone.
 fn ask(collection: Collection, objects: [Text], entry: Entry) -> Answer {
@@ -154,6 +164,12 @@ fn terms(lighting: Lighting) -> Text {
 }
 
 fn title(object: Str, entry: Entry) -> Text { "{object} {entry.kind.name} {entry.label}" }
+
+fn title_of(collection: Collection, object: Str, label: Str) -> Text {
+  entry = collection.budget(object).entries.first_where(each => each.label == label)
+    else panic("a change or a correction keeps the entry's label")
+  title(object, entry)
+}
 
 fn describe(worst: Overrun, verb: Str) -> Text {
   "{worst.window.period()} {verb} {worst.window.exposure} lux-hours, {worst.excess} too many"

@@ -125,7 +125,8 @@ test "a comment can't hide the lines after it" with scenarios {
 // Changes one byte of a valid file, or cuts the file there.
 test "damaged input doesn't crash or hang the program" (position: u16, new_byte: u8?) {
   question = "\ntry quilt loan lyon 2027-11-01 to 2027-12-31 50 lux 8 hours"
-  var input = concat([heading, season, question])
+  change = "\nchange quilt lyon 2027-11-15 to 2027-12-14 50 lux 8 hours"
+  var input = concat([heading, season, question, change])
   index = Int(position) % input.size
   if new_byte is some(byte) { input[index] = byte } else { input.truncate(index) }
   _ = tasks.isolated(limits: tasks.Limits { cpu: :total(10s), memory: 1 << 28 }, () => {

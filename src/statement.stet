@@ -11,6 +11,7 @@ pub type Statement =
   | reserve(objects: List<Text>, Entry)
   | ask(objects: List<Text>, Entry)
   | cancel(object: Text, label: Text)
+  | change(object: Text, label: Text, Lighting)
   | correct(object: Text, label: Text, Lighting)
   | allowance(object: Text, Allowance)
   | list(object: Text)
@@ -42,6 +43,7 @@ pub fn parse(line: Str) -> Statement? {
       if keyword == "try" { :ask(objects, entry) } else { :reserve(objects, entry) }
     }
     ["cancel", object, label] => :cancel(object, label)
+    ["change", object, label, ..] => :change(object, label, parse_lighting(keyword, words[3..]))
     ["correct", object, label, ..] => :correct(object, label, parse_lighting(keyword, words[3..]))
     ["allowance", object, amount, "lux-hours", "per", days, "days" | "day"] =>
       :allowance(object, parse_allowance(amount, days))
@@ -59,10 +61,10 @@ fn wrong_form(keyword: Str) -> BadLine {
     "record" => "expected: record OBJECT display|loan LABEL {lighting_form}"
     "reserve" | "try" => "expected: {keyword} OBJECT... display|loan LABEL {lighting_form}"
     "cancel" => "expected: cancel OBJECT LABEL"
-    "correct" => "expected: correct OBJECT LABEL {lighting_form}"
+    "change" | "correct" => "expected: {keyword} OBJECT LABEL {lighting_form}"
     "allowance" => "expected: allowance OBJECT N lux-hours per N days"
     "list" => "expected: list OBJECT"
-    else => "expected today, object, record, reserve, try, cancel, correct, allowance or list, but found '{keyword}'"
+    else => "expected today, object, record, reserve, try, cancel, change, correct, allowance or list, but found '{keyword}'"
   }
 
   BadLine { message }

@@ -14,6 +14,8 @@ test "each kind of line" {
   expect parse("record {details}") == :record("T.12-1990", loan)
   expect parse("reserve {details}") == :reserve(["T.12-1990"], loan)
   expect parse("  cancel\tquilt   lyon ") == :cancel("quilt", "lyon")
+  expect parse("change quilt lyon 2027-03-01 to 2027-03-31 37.5 lux 7.25 hours")
+    == :change("quilt", "lyon", loan.lighting)
   expect parse("correct quilt lyon 2027-03-01 to 2027-03-31 37.5 lux 7.25 hours")
     == :correct("quilt", "lyon", loan.lighting)
   expect parse("allowance quilt 0.0001 lux-hours per 1 day")
@@ -38,10 +40,12 @@ test "an exhibition has one or more objects, which may have any names" {
 
 test "a line of the wrong form says what was expected" {
   expect complaint("book quilt")
-    == "expected today, object, record, reserve, try, cancel, correct, allowance or list, but found 'book'"
+    == "expected today, object, record, reserve, try, cancel, change, correct, allowance or list, but found 'book'"
   expect complaint("today") == "expected: today DATE"
   expect complaint("object quilt 15000 365") == "expected: object NAME N lux-hours per N days"
   expect complaint("cancel quilt") == "expected: cancel OBJECT LABEL"
+  expect complaint(each("change q", "change q r a 2027-03-01 to 2027-03-31 50 lux 8 hours"))
+    == "expected: change OBJECT LABEL DATE to DATE N lux N hours"
   expect complaint(each("correct q", "correct q loan a 2026-03-01 to 2026-03-31 50 lux 8 hours"))
     == "expected: correct OBJECT LABEL DATE to DATE N lux N hours"
   expect complaint("record q a 2026-03-01 to 2026-03-31 50 lux 8 hours")
