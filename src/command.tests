@@ -43,6 +43,10 @@ fn line_for(step: Step, before: Model) -> Text {
     :act(object, :reserve(request)) =>
       "reserve {details(object, before.booking(object, request, false))}"
     :act(object, :cancel(label)) => "cancel {object.name} {label.name}"
+    :act(object, :change(change)) => {
+      booking = before.changed(object, change)
+      "change {object.name} {booking.label.name} {dates_and_light(booking)}"
+    }
     :act(object, :correct(request)) => {
       booking = before.booking(object, request, true)
       "correct {object.name} {request.label.name} {dates_and_light(booking)}"
@@ -91,6 +95,11 @@ fn answers_for(step: Step, outcome: Outcome, before: Model) -> List<Text> {
     :act(object, :cancel(label)) if outcome is :freed(first, last) => [
       "canceled {object.name} {label.name}, which frees {first} to {last}",
     ]
+    :act(object, :change(change)) => {
+      name = title(object, before.changed(object, change))
+      overrun = overrun_text(outcome, "would have") else return ["changed {name}"]
+      ["REFUSED {name}: {overrun}"]
+    }
     :act(object, :correct(request)) => {
       is_loan = before.rows_of(object).any(row => row.label == request.label and row.is_loan)
       name = title(object, Booking { ..before.booking(object, request, true), is_loan })

@@ -6,8 +6,8 @@ import ./light {
   Allowance, AnyHours, AnyLux, AnyLuxHours, DailyHours, Lighting, Lux, LuxHours, Period,
 }
 import ./model {
-  Action, Booking, Finding, Label, LitDay, Model, Object, Outcome, Request, Rule, Step, Wait, World,
-  days_after,
+  Action, Booking, Change, Finding, Label, LitDay, Model, Object, Outcome, Request, Rule, Step,
+  Wait, World, days_after,
 }
 import ./offers { Offers }
 import ./overruns { Overrun }
@@ -98,6 +98,10 @@ fn run_in_collection(edit collection: Collection, step: Step, before: Model) -> 
     :act(object, :reserve(request)) =>
       collection.reserve(object.name, entry_for(before.booking(object, request, false)))
     :act(object, :cancel(label)) => return freed(collection.cancel(object.name, label.name))
+    :act(object, :change(change)) => {
+      entry = entry_for(before.changed(object, change))
+      collection.change(object.name, entry.label, entry.lighting)
+    }
     :act(object, :correct(request)) => {
       entry = entry_for(before.booking(object, request, true))
       return verdict(collection.correct(object.name, entry.label, entry.lighting))
@@ -124,7 +128,7 @@ fn run_in_collection(edit collection: Collection, step: Step, before: Model) -> 
   :done
 }
 
-test "a Collection agrees with the model" (world: World, steps: List<Step>) {
+fn expect_collection_agrees(world: World, steps: [Step]) {
   var model = Model.new(world), collection = Collection.new(world.season.first_today)
   for object, rule in model.rules { collection.add_object(object.name, allowance_for(rule)) }
 
@@ -141,6 +145,26 @@ test "a Collection agrees with the model" (world: World, steps: List<Step>) {
   }
 }
 
+test "a Collection agrees with the model" (world: World, steps: List<Step>) {
+  expect_collection_agrees(world, steps)
+}
+
+// Few histories happen to change a show that's running or at risk, so these are built to.
+test "changes to a show as it runs agree with the model" (
+  world: World,
+  shows: List<(Request, Wait, Rule?, Change)>,
+) {
+  var steps = List<Step>()
+  for (request, wait, rule, change) in shows {
+    steps += [:act(:quilt, :reserve(request)), :wait(wait)]
+    if rule is some(drawn) { steps.push(:act(:quilt, :allow(drawn))) }
+    wanted = Request { ..change.request, label: request.label }
+    steps.push(:act(:quilt, :change(Change { ..change, request: wanted })))
+  }
+
+  expect_collection_agrees(world, steps)
+}
+
 fn run_in_budget(edit budget: Budget, action: Action, today: Date, before: Model) -> Outcome {
   match action {
     :record(request) =>
@@ -150,6 +174,11 @@ fn run_in_budget(edit budget: Budget, action: Action, today: Date, before: Model
       :done
     }
     :cancel(label) => freed(budget.cancel(label.name, today))
+    :change(change) => {
+      entry = entry_for(before.changed(:quilt, change))
+      budget.change(entry.label, entry.lighting, today)
+      :done
+    }
     :correct(request) => {
       entry = entry_for(before.booking(:quilt, request, true))
       verdict(budget.correct(entry.label, entry.lighting, today))

@@ -43,10 +43,14 @@ pub data Request {
   hours: Small,
 }
 
+// A change often keeps the first day or the lights, which a request would seldom hit on by chance.
+pub data Change { request: Request, keeps_first: Bool, keeps_lights: Bool }
+
 pub type Action =
   | record(Request)
   | reserve(Request)
   | cancel(Label)
+  | change(Change)
   | correct(Request)
   | allow(Rule)
 
@@ -117,6 +121,15 @@ pub fn Model.booking(self, object: Object, request: Request, is_past: Bool) -> B
 // An exhibition is lit on the scale of its first object.
 pub fn Model.show(self, group: Group, request: Request) -> Booking {
   @booking(group.objects()[0], request, false)
+}
+
+// What the change would make of the booking that has its label.
+pub fn Model.changed(self, object: Object, change: Change) -> Booking {
+  drawn = @booking(object, change.request, false)
+  booked = @bookings_of(object).first_where(each => each.label == drawn.label) else return drawn
+  first = if change.keeps_first { booked.first } else { drawn.first }
+  lights = if change.keeps_lights { booked } else { drawn }
+  Booking { ..booked, first, last: max(first, drawn.last), lux: lights.lux, hours: lights.hours }
 }
 
 // An object keeps its scale, so that its old light often lands near its new limit.
@@ -320,12 +333,46 @@ fn Model.correct(edit self, object: Object, request: Request) -> Outcome {
   verdict(@rules[object], @rows_of(object), booking)
 }
 
+// Each day before today on which these rows gave any light, and how much.
+fn Model.fallen(self, rows: [LitDay]) -> List<(Date, Int)> {
+  rows
+    .map(row => (row.date, row.lux * row.hours))
+    .filter(((date, light)) => date < @today and light > 0)
+}
+
+fn Model.change(edit self, object: Object, booking: Booking) -> Outcome {
+  at = @rows.find_where(row => row.object == object and row.label == booking.label)
+    else return :mistake("the object has no display or loan with that label")
+  rows = @rows_of(object).filter(row => row.label == booking.label)
+  if rows.all(row => row.date < @today) {
+    return :mistake("that display or loan has ended, so it can't be changed")
+  }
+
+  ends = [(rows[0].date, booking.first), (rows[rows.size - 1].date, booking.last)]
+  if ends.any(((was, wanted)) => wanted != was and wanted < @today) {
+    return :mistake("a first or last day can't be moved to before today")
+  }
+
+  if @fallen(booking.rows(object)) != @fallen(rows) {
+    return :mistake(
+      "that display or loan has begun, and the light that has fallen can't be changed"
+    )
+  }
+
+  after = @rows[..at] + booking.rows(object) + @rows[at..].filter(row => not rows.has(row))
+  remaining = Booking { ..booking, first: max(booking.first, @today) }
+  outcome = verdict(@rules[object], after.filter(row => row.object == object), remaining)
+  if outcome is :done { @rows = after }
+  outcome
+}
+
 pub fn Model.run(edit self, step: Step) -> Outcome {
   match step {
     :act(object, _) if not @rules.has(object) => :mistake("there's no object with that name")
     :act(object, :record(request)) => @book(object, @booking(object, request, true), true)
     :act(object, :reserve(request)) => @book(object, @booking(object, request, false), false)
     :act(object, :cancel(label)) => @cancel(object, label)
+    :act(object, :change(change)) => @change(object, @changed(object, change))
     :act(object, :correct(request)) => @correct(object, request)
     :act(object, :allow(drawn)) => {
       @rules[object] = @new_rule(object, drawn)
