@@ -124,3 +124,25 @@ BEGIN {
 expect_ending 1 "line 20004: reserved o0 display grand"
 grep -qx "line 20003: later: 7028-06-30 to 7028-07-09 50 lux 8 hours" out
 [ "$(grep -c 'NOT BOOKED' out)" = 9997 ]
+
+# The widest change, of a loan that has begun. Its first day still counts.
+cat > in <<'END'
+today 0000-01-01
+object quilt 922000000000000 lux-hours per 3652425 days
+reserve quilt loan all 0000-01-01 to 0000-01-02 10000000000000 lux 24 hours
+today 0000-01-02
+change quilt all 0000-01-01 to 9999-12-31 10000000000000 lux 24 hours
+END
+expect_ending 1 "line 5: REFUSED quilt loan all: 0000-01-01 to 9999-12-31 would have\
+ 876,582,000,000,000,000,000 lux-hours, 876,581,078,000,000,000,000 too many"
+
+# 4,000 one-day loans, which are each moved and lit twice as brightly. The last doesn't quite fit.
+awk 'BEGIN {
+  print "today 2027-01-06"
+  print "object quilt 3199999 lux-hours per 3650 days"
+  for (i = 1; i <= 4000; i++) print "reserve quilt loan " i " 2028-01-01 to 2028-01-01 50 lux 8 hours"
+  for (i = 1; i <= 4000; i++) print "change quilt " i " 2037-03-10 to 2037-03-10 100 lux 8 hours"
+}' > in
+expect_ending 1 "line 8002: REFUSED quilt loan 4000: 2027-03-14 to 2037-03-10 would have\
+ 3,200,000 lux-hours, 1 too many"
+[ "$(grep -c changed out)" = 3999 ]
