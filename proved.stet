@@ -75,3 +75,31 @@ pub fn budget_keeps_its_word(
 fn uses_label(budget: Budget, label: Str) -> Bool {
   budget.entries.any(entry => entry.label == label)
 }
+
+// The harm: staff change a loan to save it, are told that it's changed, and it's still at risk.
+pub fn collection_change_is_safe(
+  take museum: Collection,
+  object: Str,
+  label: Str,
+  lighting: Lighting,
+) -> Bool {
+  claim result
+
+  museum.change(object, label, lighting) catch _ { return true }
+  risks = museum.at_risk(object) catch _ { return false }
+  risks.all(risk => risk.entry.label != label)
+}
+
+// The same goes for a lone Budget.
+pub fn budget_change_is_safe(
+  take budget: Budget,
+  today: Date,
+  label: Str,
+  lighting: Lighting,
+) -> Bool {
+  claim result
+
+  budget.change(label, lighting, today) catch _ { return true }
+  risks = budget.at_risk(today) catch _ { return false }
+  risks.all(risk => risk.entry.label != label)
+}

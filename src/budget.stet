@@ -327,12 +327,7 @@ pub spec fn Budget.can_correct(self, label: Str, now: Int) -> Bool {
 }
 
 // Whether the entries are `before`'s, in their order, except for this label's new `lighting`.
-pub spec fn Budget.has_only_corrected(
-  self,
-  before: Budget,
-  label: Str,
-  lighting: Lighting,
-) -> Bool {
+pub spec fn Budget.has_only_replaced(self, before: Budget, label: Str, lighting: Lighting) -> Bool {
   @entries.size == before.entries.size and every i, was in before.entries {
     @entries[i].label == was.label
       and @entries[i].kind == was.kind
@@ -359,7 +354,7 @@ pub fn Budget.correct(edit self, label: Str, lighting: Lighting, today: Date) ->
     == (now >= old @first_unlit
       and lighting.period.last < now
       and (old self).can_correct(label, now))
-  claim if succeeds { @has_only_corrected(old self, label, lighting) }
+  claim if succeeds { @has_only_replaced(old self, label, lighting) }
   claim if succeeds { @is_verdict(result, lighting.period) }
   claim if fails { @is_unchanged_from(old self) }
 
@@ -375,11 +370,76 @@ pub fn Budget.correct(edit self, label: Str, lighting: Lighting, today: Date) ->
   worst_overrun(@lightings(), lighting.period, @allowance)
 }
 
+// Whether it makes sense to change `booked` to `wanted` on day `now`, whatever the allowance. It
+// has days left, neither end is moved into the past, and each past day would keep its light.
+spec fn may_become(booked: Lighting, wanted: Lighting, now: Int) -> Bool {
+  booked.period.last >= now
+    and wanted.period.last >= now
+    and (wanted.period.first >= now or wanted.period.first == booked.period.first)
+    and every day: Int {
+      day >= now or light_from(wanted, day) == light_from(booked, day)
+    }
+}
+
+pub spec fn Budget.can_change(self, label: Str, lighting: Lighting, now: Int) -> Bool {
+  @first_unlit <= now and any entry in @entries {
+    entry.label == label and may_become(entry.lighting, lighting, now)
+  }
+}
+
+// The object's lightings, with `lighting` in place of this label's.
+pub spec fn Budget.lightings_with(self, label: Str, lighting: Lighting) -> [Lighting] {
+  @entries.map(entry => if entry.label == label { lighting } else { entry.lighting })
+}
+
+// Whether every window that `lighting` touches, from day `now` on, would be within the allowance if
+// it took the place of this label's.
+pub spec fn Budget.change_fits(self, label: Str, lighting: Lighting, now: DayNumber) -> Bool {
+  now <= lighting.period.last
+    and fits(@lightings_with(label, lighting), lighting.period.rest_from(now), @allowance)
+}
+
+// Whether `overrun` is the worst of those windows, and is over the allowance.
+pub spec fn Budget.would_refuse_change(
+  self,
+  label: Str,
+  lighting: Lighting,
+  now: DayNumber,
+  overrun: Overrun,
+) -> Bool {
+  changed = @lightings_with(label, lighting)
+  now <= lighting.period.last
+    and is_worst_overrun(overrun, changed, lighting.period.rest_from(now), @allowance)
+}
+
+// Whether each day before day `now` has just the light that it had in `before`.
+pub spec fn Budget.keeps_past(self, before: Budget, now: Int) -> Bool {
+  every day: Int {
+    if day < now {
+      light_on(@lightings(), day) == light_on(before.lightings(), day)
+    }
+  }
+}
+
 // Gives a reservation with days left new dates and lights, unless a window that its new days touch,
 // from today on, would be over the allowance. If it has begun, its earlier days have to keep their
 // light, which only a correction may change.
 pub fn Budget.change(edit self, label: Str, lighting: Lighting, today: Date)
     fails Refusal | Mistake {
+  spec now = today.day_number()
+  spec is_sensible = (old self).can_change(label, lighting, now)
+  claim @first_unlit == max(old @first_unlit, now)
+  claim (fails Mistake(_)) == not is_sensible
+  claim succeeds == (is_sensible and (old self).change_fits(label, lighting, now))
+  claim if succeeds { @has_only_replaced(old self, label, lighting) }
+  claim if fails Refusal(refusal) {
+    (old self).would_refuse_change(label, lighting, now, refusal.worst)
+  }
+
+  // The harms: the old booking is lost to a refusal, or light that has fallen is rewritten.
+  claim if fails { @is_unchanged_from(old self) }
+  claim @keeps_past(old self, now)
+
   @advance_to(today)
   at = @find(label) else fail Mistake.unknown_label
   check_change(@entries[at].lighting, lighting, @first_unlit)
@@ -392,6 +452,11 @@ pub fn Budget.change(edit self, label: Str, lighting: Lighting, today: Date)
 }
 
 fn check_change(booked: Lighting, wanted: Lighting, now: DayNumber) fails Mistake {
+  claim succeeds == may_become(booked, wanted, now)
+
+  // If any past day's light would change, the first day's would.
+  prove light_from(booked, booked.period.first) == booked.daily_units()
+
   if booked.period.last < now { fail Mistake.no_days_left }
   is_moved = wanted.period.first != booked.period.first
   if wanted.period.last < now or (is_moved and wanted.period.first < now) {

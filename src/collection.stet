@@ -283,7 +283,7 @@ pub fn Collection.correct(edit self, object: Str, label: Str, lighting: Lighting
       and lighting.period.last < now
       and before.can_correct(label, now))
   claim if succeeds {
-    @budgets[object].has_only_corrected((old @budgets)[object], label, lighting)
+    @budgets[object].has_only_replaced((old @budgets)[object], label, lighting)
   }
 
   claim if succeeds { @budgets[object].is_verdict(result, lighting.period) }
@@ -301,6 +301,25 @@ pub fn Collection.correct(edit self, object: Str, label: Str, lighting: Lighting
 // over the allowance. If it has begun, its days before today have to keep their light.
 pub fn Collection.change(edit self, object: Str, label: Str, lighting: Lighting)
     fails Refusal | Mistake | CollectionMistake {
+  spec now = (old @today).day_number()
+  spec is_sensible =
+    (old @budgets).get(object) is some(known) and known.can_change(label, lighting, now)
+  claim (succeeds or fails Refusal(_)) == is_sensible
+  claim succeeds == (is_sensible and (old @budgets)[object].change_fits(label, lighting, now))
+  claim if succeeds {
+    @budgets[object].has_only_replaced((old @budgets)[object], label, lighting)
+  }
+
+  claim if fails Refusal(refusal) {
+    (old @budgets)[object].would_refuse_change(label, lighting, now, refusal.worst)
+  }
+
+  // The harms: the old booking is lost to a refusal, the rest of an exhibition is changed too, or
+  // light that has fallen is rewritten.
+  claim if fails { @is_unchanged_from(old self, object) }
+  claim @keeps_others(old self, object)
+  claim if succeeds { @budgets[object].keeps_past((old @budgets)[object], now) }
+
   edit budget = @budgets.get(object) else fail CollectionMistake.unknown_object
   budget.change(label, lighting, @today)
 }
