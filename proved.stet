@@ -1,7 +1,7 @@
 // Rules about several requests in a row. These functions make the real calls, and exist to be
 // proved.
 import time { Date }
-import ./src/budget { Budget, Entry }
+import ./src/budget { Budget, Entry, change_weighs_like_rebooking }
 import ./src/collection { Collection }
 import ./src/light { Lighting }
 import ./src/offers { Offers }
@@ -102,4 +102,52 @@ pub fn budget_change_is_safe(
   budget.change(label, lighting, today) catch _ { return true }
   risks = budget.at_risk(today) catch _ { return false }
   risks.all(risk => risk.entry.label != label)
+}
+
+// The harm: a try says what would save a reservation that hasn't begun, and that change is refused.
+pub fn collection_change_takes_an_offer(
+  take museum: Collection,
+  objects: [Text],
+  object: Text,
+  asked: Entry,
+  chosen: Lighting,
+) -> Bool {
+  claim result
+
+  advice = museum.ask(objects, asked) catch _ { return true }
+  at = objects.find(object) else return true
+  was_promised = (chosen == asked.lighting and advice.judgments[at].fit is :spare(_))
+    or is_offered(advice.offers, chosen)
+  if not was_promised or not is_yet_to_begin(museum.budgets[object], asked.label, museum.today) {
+    return true
+  }
+
+  proof change_weighs_like_rebooking(museum.budgets[object], asked.label, chosen, museum.today)
+  museum.change(object, asked.label, chosen) catch _ { return false }
+  true
+}
+
+// The same goes for a lone Budget.
+pub fn budget_change_takes_an_offer(
+  take budget: Budget,
+  today: Date,
+  asked: Entry,
+  chosen: Lighting,
+) -> Bool {
+  claim result
+
+  advice = budget.ask(asked, today) catch _ { return true }
+  was_promised = (chosen == asked.lighting and advice.judgment.fit is :spare(_))
+    or is_offered(advice.offers, chosen)
+  if not was_promised or not is_yet_to_begin(budget, asked.label, today) { return true }
+
+  proof change_weighs_like_rebooking(budget, asked.label, chosen, today)
+  budget.change(asked.label, chosen, today) catch _ { return false }
+  true
+}
+
+fn is_yet_to_begin(budget: Budget, label: Str, today: Date) -> Bool {
+  budget.entries.any(
+    entry => entry.label == label and entry.lighting.period.first >= today.day_number()
+  )
 }
