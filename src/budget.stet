@@ -628,13 +628,5 @@ pub proof fn change_weighs_like_rebooking(
       == light_on(all, day) - light_from(all[at], day) + light_from(chosen, day)
   }
 
-  prove every day: Int {
-    light_on(rest.lightings(), day) == light_on(all, day) - light_from(all[at], day)
-  }
-
   prove every day: Int { light_on(changed, day) == light_on(rebooked, day) }
-  prove every start: Int {
-    light_in(changed, start, budget.allowance.window_days)
-      == light_in(rebooked, start, budget.allowance.window_days)
-  }
 }
