@@ -23,7 +23,8 @@
    remaining days touch a window that's over.
 9. Neither a correction nor a new allowance puts unchecked light on today or a later day.
 10. Whatever a try says fits, or offers, is accepted if I reserve it next, under a free label, after
-    canceling what it replaces. Each offer is the best of its kind, and `none` means that none exists.
+    canceling what it replaces. So is a change to it, if what it replaces hasn't begun. Each offer
+    is the best of its kind, and `none` means that none exists.
 11. An exhibition is booked for all of its objects or for none.
 12. Asking changes no reservation and no later answer.
 13. A change fits exactly when every window that its new days touch, from today on, would then be

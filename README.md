@@ -47,6 +47,7 @@ Recording it again would count it twice.
 | `reserve OBJECT... display LABEL DATE to DATE N lux N hours` | Books a display or a `loan` that begins today or later, for all of the objects or for none. |
 | `try OBJECT... display LABEL DATE to DATE N lux N hours` | Says whether that would fit each object, and if not, what would. It books nothing. |
 | `cancel OBJECT LABEL` | Cancels a reservation from today on. Its days before today still count. |
+| `change OBJECT LABEL DATE to DATE N lux N hours` | Gives a reservation with days left these dates and lights, if they fit. Otherwise it stays as it was. |
 | `correct OBJECT LABEL DATE to DATE N lux N hours` | Replaces the dates and lights of a display or loan that ended before today, and flags it like a record. The new dates have to end before today too. |
 | `allowance OBJECT N lux-hours per N days` | Gives an object a new allowance and window length. Every later line judges all of its light by them, past light too. |
 | `list OBJECT` | Prints the object's displays and loans, by their first day. |
@@ -92,22 +93,46 @@ another booking.
 
 To see how to save a reservation that's at risk, try new dates or lights under its label. That
 object is judged as if the reservation had just been canceled, and its line says `in place of its
-reservation`. To take an offer, cancel the reservation and reserve again. If it had begun, it keeps
-its label, so use a new one.
+reservation`.
+
+### Changing a reservation
+
+To take a try's offer, copy it into a `change` line. Line 10 above put the loan at risk, so add:
+
+    try quilt loan lyon 2027-11-01 to 2027-11-30 50 lux 8 hours
+
+One of its offers is `dimmer: 2027-11-01 to 2027-11-30 37.5 lux 8 hours`. Then add:
+
+    change quilt lyon 2027-11-01 to 2027-11-30 37.5 lux 8 hours
+
+which prints:
+
+    line 12: changed quilt loan lyon
+
+A change fits if every window that its new days touch, from today on, would be within the allowance.
+Otherwise it's `REFUSED`, even if it asks for less light than before, and the reservation stays as
+it was. It changes one object, so the rest of an exhibition stays as booked. It's a bad line if the
+show has ended, or if its first or last day is moved to before today.
+
+**Once a show has begun, a change can move its last day, but can't alter the light that has
+fallen.** Write the first day and the lights as they were booked. A line that would give any past
+day more or fewer lux-hours is a bad line. To dim or postpone the rest of such a show, try it under
+its label. Then cancel it, and reserve what fits or is offered under a new label, since the days
+that were shown keep the old one.
 
 ### Booking an exhibition
 
-If every object in a `reserve` line fits, each gets a reservation of its own, which is canceled or
-corrected by itself. Otherwise none is booked, and no label is taken. Each that doesn't fit is
-`REFUSED`, and each that does is `NOT BOOKED`. No object may be named twice, in a `reserve` or a
-`try`.
+If every object in a `reserve` line fits, each gets a reservation of its own, which is changed,
+canceled or corrected by itself. Otherwise none is booked, and no label is taken. Each that doesn't
+fit is `REFUSED`, and each that does is `NOT BOOKED`. No object may be named twice, in a `reserve`
+or a `try`.
 
 ### Exit codes
 
-It exits with 0 if all went well, and with 1 if a booking was refused, a record or a correction was
-flagged, or a reservation was at risk. A try that's too much doesn't count. If the file can't be
-read or a line makes no sense, it prints only that error and exits with 2. It exits with 3 if its
-output was lost, or quietly with 141 if its reader went away.
+It exits with 0 if all went well, and with 1 if a booking or a change was refused, a record or a
+correction was flagged, or a reservation was at risk. A try that's too much doesn't count. If the
+file can't be read or a line makes no sense, it prints only that error and exits with 2. It exits
+with 3 if its output was lost, or quietly with 141 if its reader went away.
 
 ## The library
 
@@ -145,6 +170,9 @@ with a `Mistake` or a `CollectionMistake`.
 `museum.reserve_together(["quilt", "lace"], loan)` books them all, or fails with an
 `ExhibitionRefusal`, which has the worst window of each that doesn't fit.
 
+`museum.change("quilt", "lyon", lighting)` gives a reservation a new `Lighting`, such as an offer,
+or fails with a `Refusal`. For a lone Budget, it's `budget.change("lyon", lighting, today)`.
+
 A lone Budget takes `today` with each request. It remembers the latest, even from a request that
 failed, and rejects an earlier one with `Mistake.today_goes_back`. Its `at_risk(today)` and
 `ask(entry, today)` reject an earlier date too, but only read, so they don't remember a later one.
@@ -177,6 +205,13 @@ These hold for a Collection and for a lone Budget, in every call that returns:
   light from today on, and returns those days. It keeps every other entry, and the light on every
   earlier day. The label is freed only if the display hadn't begun. If it had, only its last day
   changes.
+- A change makes sense exactly when the reservation has days left, neither its first nor its last
+  day is moved to before today, and every day before today would keep its lux-hours. It's then
+  accepted exactly when every window that its new days touch, from today on, would be within the
+  allowance. Otherwise it's refused, with the worst of those windows and its exact excess.
+- A change replaces that entry's dates and lights, and keeps its label, its kind, its place, every
+  other entry, and the light on every day before today. Straight afterward, `at_risk` doesn't name
+  it (proved.stet).
 - A correction succeeds exactly when the display or loan exists, and both its old and its new dates
   end before today. It replaces that entry's dates and lights, and keeps its label, its kind, its
   place and every other entry. No day from today on gains or loses light. It returns the worst
@@ -192,7 +227,8 @@ These hold for a Collection and for a lone Budget, in every call that returns:
 - There are offers exactly when some object doesn't fit. Each changes only its one thing, fits every
   object, and is the best of its kind. It's none only if no change of that kind would fit.
 - Whatever is said to fit, or is offered, is accepted if it's reserved next under a free label,
-  after canceling what it replaces (proved.stet).
+  after canceling what it replaces. If it replaces a reservation that hasn't begun, it's also
+  accepted as a change to that (proved.stet).
 - An exhibition in a Collection is booked exactly when it names one or more objects, each once, and
   each would accept it alone. Then each gains just that entry. Otherwise nothing changes, and a
   refusal gives the worst window of just the objects that don't fit, in the order named.
@@ -202,8 +238,8 @@ These hold for a Collection and for a lone Budget, in every call that returns:
   any request whose today is earlier than that of a request before it, whatever is said above.
 - No method adds light from today on to a window that's then over the allowance. Only a correction
   takes light from a day before today, only `change_allowance` changes an allowance, and only a
-  cancel or a correction drops or alters an entry. A method that's added later has to prove this
-  too.
+  cancel, a change or a correction drops or alters an entry. A method that's added later has to
+  prove this too.
 
 And of dates:
 
@@ -226,8 +262,8 @@ compare it with a run from before the file was edited.
 
 A day-by-day model (src/model.tests) checks a Collection, a lone Budget and the command's whole
 output and exit code, on generated histories. These have up to three objects, fractional amounts,
-corrections, new allowances, tries, exhibitions, dates that go backward, and windows of up to ten
-days. The offers are also compared with a search of every candidate, near both ends of the calendar
-too. Longer windows and large files have examples.
+changes, corrections, new allowances, tries, exhibitions, dates that go backward, and windows of up
+to ten days. The offers are also compared with a search of every candidate, near both ends of the
+calendar too. Longer windows and large files have examples.
 
 Overflow, indexes and types' ranges that the compiler can't rule out are checked at run time.

@@ -166,3 +166,26 @@ test "dimming or postponing a running loan doesn't hand back the light that has 
   complaint = "that display or loan has begun, and the light that has fallen can't be changed"
   expect_run(input, CommandResult { exit_code: 2, stderr: "lightbudget: line 5: {complaint}\n" })
 }
+
+test "README's loan at risk is saved by any of a try's offers" with scenarios {
+  offer = each(
+    "2027-11-01 to 2027-11-14 50 lux 8 hours",
+    "2027-11-01 to 2027-11-30 37.5 lux 8 hours",
+    "2027-11-01 to 2027-11-30 50 lux 6 hours",
+    "2027-11-06 to 2027-12-05 50 lux 8 hours",
+  )
+  input = """
+    today 2027-03-04
+    object quilt 15000 lux-hours per 365 days
+    reserve quilt loan lyon 2027-11-01 to 2027-11-30 50 lux 8 hours
+    record quilt display spring 2027-03-01 to 2027-03-03 37.5 lux 8 hours
+    record quilt display autumn 2026-11-20 to 2026-12-10 50 lux 8 hours
+    try quilt loan lyon 2027-11-01 to 2027-11-30 50 lux 8 hours
+    change quilt lyon {offer}
+    """
+  scenarios.run(main.main, autostart: false, () => {
+    stdout = run_command("", input).stdout
+    expect stdout.contains(": {offer}\n")
+    expect stdout.ends_with("line 7: changed quilt loan lyon\n")
+  })
+}
