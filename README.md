@@ -190,63 +190,83 @@ try that itself runs until 9999 takes 25 ms for each object, as a booking does.
 
 ## What's proved
 
-These hold for a Collection and for a lone Budget, in every call that returns:
+These hold for a Collection and for a lone Budget, in every call that returns. They take it that the
+object exists and that today hasn't gone backward, since any other request is a mistake. An entry is
+a display or a loan, and light always means lux-hours. A window's light is the exact sum over its
+own days, from past and promised entries alike, as last corrected.
 
-- A reservation for a known object, with a new label and no day before today, is accepted exactly
-  when every window that it touches would be within the allowance then in force, and is otherwise
-  refused. A window's light is the exact sum over its own days, from past and promised displays
-  alike, as last corrected.
+Reserving:
+
+- A reservation with a new label and no day before today is accepted exactly when every window that
+  it touches would be within the allowance then in force. Otherwise it's refused, with the worst of
+  those windows and its exact excess.
 - After a reservation, every window is within the allowance or has gained no light.
-- A refusal names the worst window that the booking touches, and its exact excess.
-- A record for a known object is accepted exactly when it has a new label and ends before today. It
-  leaves the other entries alone, and returns its worst window exactly when that's over the
-  allowance.
-- A cancel succeeds exactly when the reservation has a day left. It frees just that reservation's
-  light from today on, and returns those days. It keeps every other entry, and the light on every
-  earlier day. The label is freed only if the display hadn't begun. If it had, only its last day
-  changes.
-- A change makes sense exactly when the reservation has days left, neither its first nor its last
-  day is moved to before today, and every day before today would keep its lux-hours. It's then
-  accepted exactly when every window that its new days touch, from today on, would be within the
-  allowance. Otherwise it's refused, with the worst of those windows and its exact excess.
-- A change replaces that entry's dates and lights, and keeps its label, its kind, its place, every
-  other entry, and the light on every day before today. Straight afterward, `at_risk` doesn't name
-  it (proved.stet).
-- A correction succeeds exactly when the display or loan exists, and both its old and its new dates
-  end before today. It replaces that entry's dates and lights, and keeps its label, its kind, its
-  place and every other entry. No day from today on gains or loses light. It returns the worst
-  window that touches the new dates exactly when that's over the allowance.
-- A new allowance for a known object is always accepted, and keeps every entry.
-- `at_risk` returns just those reservations whose days from today on touch a window that's over the
-  allowance. Each comes with the worst such window, the earliest if several tie, and its exact
-  excess.
-- Asking is answered exactly when the objects are known and each is named once, no day is before
-  today, and the label is new to each or is that of a reservation with days left. Each object is
-  judged as a cancel of that reservation would leave it, and gets its exact spare or the window that
-  a refusal would name. Asking can only read, so it changes nothing.
-- There are offers exactly when some object doesn't fit. Each changes only its one thing, fits every
-  object, and is the best of its kind. It's none only if no change of that kind would fit.
-- Whatever is said to fit, or is offered, is accepted if it's reserved next under a free label,
-  after canceling what it replaces. If it replaces a reservation that hasn't begun, it's also
-  accepted as a change to that (proved.stet).
 - An exhibition in a Collection is booked exactly when it names one or more objects, each once, and
   each would accept it alone. Then each gains just that entry. Otherwise nothing changes, and a
   refusal gives the worst window of just the objects that don't fit, in the order named.
+
+Canceling and changing:
+
+- A cancel succeeds exactly when the reservation has a day left. It frees just that reservation's
+  light from today on, and returns those days. It keeps every other entry, and the light on every
+  earlier day. A show that hadn't begun gives up its label. One that had keeps it, and only its last
+  day changes.
+- A change is a mistake exactly when the label is unknown, the show has ended, its first or last day
+  is moved to before today, or a day before today would get more or less light.
+- Any other change is accepted exactly when every window that its new days touch, from today on,
+  would be within the allowance. Otherwise it's refused, with the worst of those windows and its
+  exact excess.
+- A change replaces just that entry's dates and lights. The entry keeps its label, its kind and its
+  order of entry, and straight afterward it isn't at risk (proved.stet). Each day before today keeps
+  its light, though not always its lux: 50 lux for 8 hours may become 40 for 10.
+
+Records, corrections and new allowances:
+
+- A record is accepted exactly when it has a new label and ends before today. It leaves the other
+  entries alone.
+- A correction succeeds exactly when the entry exists, and both its old and its new dates end before
+  today. It replaces just that entry's dates and lights, and keeps its label, its kind and its order
+  of entry. No day from today on gains or loses light.
+- A record or a correction returns the worst window that its dates touch, exactly when that's over
+  the allowance.
+- A new allowance is always accepted, and keeps every entry.
+- Any of these three can leave a reservation at risk: its days from today on touch a window that's
+  over the allowance. `at_risk` returns just those reservations. Each comes with the worst such
+  window, the earliest if several tie, and its exact excess.
+
+Asking:
+
+- A try changes nothing. It's answered exactly when it names one or more objects, each once, no day
+  is before today, and for each object the label is new or is that of a reservation with days left.
+- Each object is judged as if any reservation with that label had just been canceled. It gets the
+  exact light that it would have to spare, or the window that a refusal would name.
+- There are offers exactly when some object doesn't fit. Each changes only its one thing, as little
+  as it can, and fits every object. It's none only if no change of that kind would fit. Turning the
+  lights off isn't offered, so the least is 0.01 lux or 0.01 hours.
+- Whatever is said to fit, or is offered, is accepted if it's reserved next under a free label,
+  after canceling what it replaces. If it replaces a reservation that hasn't begun, it's also
+  accepted as a change to that (proved.stet).
+
+Always:
+
 - A refusal or a mistake changes no entry or allowance, and a request changes no object that it
   doesn't name.
-- Today never moves backward. A Collection accepts any date from its today on. A lone Budget fails
-  any request whose today is earlier than that of a request before it, whatever is said above.
+- Today never moves backward. A Collection can be advanced to any date from its today on. A lone
+  Budget rejects a date that's earlier than the latest it was given, but doesn't remember those
+  given to `ask` or `at_risk`. So a cancel can still be dated before one of those, and free days
+  that have been lit.
 - No method adds light from today on to a window that's then over the allowance. Only a correction
   takes light from a day before today, only `change_allowance` changes an allowance, and only a
   cancel, a change or a correction drops or alters an entry. A method that's added later has to
   prove this too.
 
-And of dates:
+Dates:
 
 - `Period.between` gives just the days from the first date to the last, or none exactly when they're
   in the wrong order. The period prints as those two dates.
 - `Window.period` gives just the window's days that are on the calendar, and they hold all of its
-  light. Neither function can panic.
+  light.
+- Neither function can panic.
 
 The proofs stop at the library, which has no clock and so has to trust the `today` that it's given.
 They take the calendar from Stet's standard library. They're about one run of a file, and can't
@@ -257,6 +277,7 @@ compare it with a run from before the file was edited.
 - Which mistake a senseless request is given.
 - How long an answer takes.
 - The order of the reservations at risk, and that each is named only once.
+- That entries with the same first day keep their order when another is canceled.
 - All of the command: reading the file, passing each line to the library, asking what's at risk
   after the right lines, wording the answers, printing amounts, and the exit codes.
 
