@@ -1,0 +1,37 @@
+#!/bin/sh
+# Runs the built program, $PROGRAM, on files with far last days and long windows.
+set -eu
+
+# Runs the file `in`, and checks the exit code and how many lines of the output match a pattern.
+# Each file takes well under a second, so the run is killed after five.
+expect_quickly() {
+  code=0
+  (ulimit -t 5; exec "$PROGRAM" in > out) || code=$?
+  count=$(grep -c "$3" out || true)
+  if [ "$code" != "$1" ] || [ "$count" != "$2" ]; then
+    echo "expected exit code $1 and $2 lines with '$3', but got $code and $count"
+    exit 1
+  fi
+}
+
+# 5,000 objects, each on display with no end date.
+awk 'BEGIN {
+  print "today 2027-01-06"
+  for (i = 1; i <= 5000; i++) {
+    print "object o" i " 600000 lux-hours per 365 days"
+    print "reserve o" i " display hall 2027-01-06 to 9999-12-31 200 lux 8 hours"
+  }
+}' > in
+expect_quickly 0 5000 ": reserved o"
+
+# 200 objects with an allowance for life, and ten month-long records each.
+awk 'BEGIN {
+  print "today 2027-01-06"
+  for (i = 1; i <= 200; i++) {
+    print "object o" i " 1200000 lux-hours per 3652425 days"
+    for (year = 2010; year < 2020; year++) {
+      print "record o" i " display " year " " year "-04-01 to " year "-04-30 50 lux 8 hours"
+    }
+  }
+}' > in
+expect_quickly 0 2000 ": recorded o[0-9]* display [0-9]*$"
