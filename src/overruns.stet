@@ -84,14 +84,11 @@ pub fn worst_overruns(
 
   if periods.is_empty() { return [] }
 
-  // A gap this long would take more time to cross than a second search takes to begin.
-  if not has_gap(periods, allowance.window_days + lightings.size) {
-    days = until_last_opening(span(periods), lightings)
-    proof windows.only_fades(lightings, days.last, allowance.window_days)
-    worst = worst_overrun(lightings, days, allowance) else return List.filled(periods.size, none)
-    if periods.all(period => shares_a_day(worst.window, period)) {
-      return List.filled(periods.size, some(worst))
-    }
+  days = until_last_opening(span(periods), lightings)
+  proof windows.only_fades(lightings, days.last, allowance.window_days)
+  worst = worst_overrun(lightings, days, allowance) else return List.filled(periods.size, none)
+  if periods.all(period => shares_a_day(worst.window, period)) {
+    return List.filled(periods.size, some(worst))
   }
 
   half = periods.size / 2
@@ -101,14 +98,6 @@ pub fn worst_overruns(
 
 fn shares_a_day(window: Window, period: Period) -> Bool {
   window.start <= period.last and period.first < window.start + window.days
-}
-
-fn has_gap(periods: [Period], days: Int) -> Bool {
-  for i in 1..periods.size {
-    if periods[i].first - periods[i - 1].last > days { return true }
-  }
-
-  false
 }
 
 // Returns the days from the earliest of these to the latest.

@@ -2,7 +2,7 @@
 // weighed against one object without adding up its light again.
 import ./light { Allowance, Lighting, Period, WindowDays, light_from, light_in, light_on, touches }
 import ./overruns { fits }
-import ./windows
+import ./slopes
 
 // Each window of `days` days from day `first` through day `last` has `units` of the allowance left.
 // That's negative if they're over it.
@@ -157,7 +157,7 @@ proof fn slides_evenly(lightings: [Lighting], from: Int, to: Int, days: Int, gai
     light_in(lightings, start, days) == light_in(lightings, from, days)
   }
 
-  windows.window_slides(lightings, to, days)
+  slopes.window_slides(lightings, to, days)
   if to > from + 1 { slides_evenly(lightings, from, to - 1, days, gain) }
 }
 

@@ -1,6 +1,7 @@
 // Finds the window with the most light, among all those that touch a period.
 import time { Date }
 import ./light { Exposure, Lighting, Period, WindowDays, light_from, light_in, light_on, touches }
+import ./slopes { slopes_across, window_slides }
 
 // The `days` consecutive days that begin on day `start`, and the light in them. At least one of
 // them is on the calendar.
@@ -89,6 +90,43 @@ pub spec fn is_worst(window: Window, lightings: [Lighting], period: Period, days
 pub fn worst_window(lightings: [Lighting], period: Period, days: WindowDays) -> Window {
   claim is_worst(result, lightings, period, days)
 
+  // Where lightings are crowded together, it's quicker to visit each day than to sort them.
+  if period.last - period.first + 2 * days <= days_per_sort * lightings.size {
+    worst_by_days(lightings, period, days)
+  } else {
+    worst_by_slopes(lightings, period, days)
+  }
+}
+
+// About this many days can be visited in the time that it takes to sort one lighting.
+const days_per_sort = 32
+
+fn worst_by_slopes(lightings: [Lighting], period: Period, days: WindowDays) -> Window {
+  claim is_worst(result, lightings, period, days)
+
+  all = slopes_across(lightings, period, days)
+  var start: Int = all[0].first, units = all[0].units
+  for at, slope in all {
+    invariant touches(period, start, days) and units == light_in(lightings, start, days)
+    invariant start <= if at == 0 { all[0].first } else { all[at - 1].last }
+    invariant at == 0 or every other in all[0].first..all[at - 1].last + 1 {
+      light_in(lightings, other, days) <= units
+        and (other >= start or light_in(lightings, other, days) < units)
+    }
+
+    top = if slope.gain > 0 { slope.last } else { slope.first }
+    if slope.light_at(top) > units {
+      start = top
+      units = slope.light_at(top)
+    }
+  }
+
+  Window { start, days, exposure: Exposure { units } }
+}
+
+fn worst_by_days(lightings: [Lighting], period: Period, days: WindowDays) -> Window {
+  claim is_worst(result, lightings, period, days)
+
   earliest = period.first - days + 1
   daily = daily_light(lightings, earliest, period.last + days - earliest)
 
@@ -116,14 +154,6 @@ pub fn worst_window(lightings: [Lighting], period: Period, days: WindowDays) -> 
   }
 
   worst
-}
-
-pub proof fn window_slides(lightings: [Lighting], start: Int, days: Int) {
-  require days >= 1
-  claim light_in(lightings, start, days)
-    == light_in(lightings, start - 1, days)
-      + light_on(lightings, start + days - 1)
-      - light_on(lightings, start - 1)
 }
 
 // Once every lighting has begun, no later window has more light.

@@ -1,4 +1,4 @@
-import ./samples { lit }
+import ./samples { Era, Show, lit }
 
 fn worst(lightings: [Lighting], touching: Lighting, days: WindowDays) -> Text {
   window = worst_window(lightings, touching.period, days)
@@ -45,4 +45,16 @@ test "a window is cut at the ends of the calendar" {
   // The worst window is the earliest of its ties, so only a caller's own can run off the far end.
   beyond = Window { start: last.period.first, days: 365, exposure: Exposure { units: 0 } }
   expect beyond.period() == last.period
+}
+
+test "following the slopes finds the same window as visiting each day" (
+  era: Era,
+  shows: List<Show>,
+  touching: Show,
+  extra_days: u8,
+) {
+  lightings = shows.map(show => show.lighting(era))
+  period = touching.lighting(era).period
+  days = Int(extra_days) + 1
+  expect worst_by_slopes(lightings, period, days) == worst_by_days(lightings, period, days)
 }
