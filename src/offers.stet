@@ -91,7 +91,7 @@ pub fn offers_for(budgets: [Budget], asked: Lighting) -> Offers {
       }
     }
 
-    rooms = rooms_beside(budget.lightings(), budget.allowance)
+    rooms = rooms_beside(budget.lightings(), budget.allowance, asked)
     proof factors_commute(rooms)
     last = min(last, latest_closing(rooms, asked))
     lux = largest_factor(rooms, period, asked.hours.units, lux)
@@ -225,8 +225,8 @@ fn blocked_openings(rooms: [Room], asked: Lighting) -> List<Openings> {
   blocked
 }
 
-// Neighboring rooms block much the same days, and there may be millions of them, so a run that
-// overlaps the last one is merged into it.
+// Neighboring rooms block much the same days, so a run that overlaps the last one is merged into
+// it, which leaves fewer to sort.
 fn add_run(edit runs: List<Openings>, next: Openings) {
   claim every day: Int {
     has_day(runs, day) == (has_day(old runs, day) or next.first <= day <= next.last)

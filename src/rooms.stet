@@ -1,11 +1,13 @@
-// Works out how much room is left in every window on the calendar, so that many lightings can be
+// Works out how much room is left in the windows that decide a try, so that many lightings can be
 // weighed against one object without adding up its light again.
-import ./light { Allowance, Lighting, Period, WindowDays, light_from, light_in, light_on, touches }
+import ./light { Allowance, Lighting, Period, WindowDays, light_in, touches }
 import ./overruns { fits }
-import ./slopes
+import ./slopes { Slope, Start, adds_its_days, days_inside, run_between, slopes_across }
 
-// Each window of `days` days from day `first` through day `last` has `units` of the allowance left.
-// That's negative if they're over it.
+part proofs/rooms
+
+// No window of `days` days from day `first` through day `last` has more than `units` of the
+// allowance left. That's negative if they're over it.
 pub data Room { first: Int, last: Int, days: WindowDays, units: i128 }
   where light.first_calendar_day - days <= first <= light.last_calendar_day
     and first + days - 1 <= last
@@ -28,186 +30,121 @@ pub spec fn all_allow(rooms: [Room], lighting: Lighting) -> Bool {
   every room in rooms { room.allows(lighting) }
 }
 
-// As a window slides on by a day, it gains one day's light and loses another's. From the window
-// that begins on day `start`, that net gain is higher by `units`.
-data Bend { start: Int, units: i128 }
-
-spec fn gain_at(all: [Bend], start: Int) -> Int {
-  all.sum(bend => if bend.start <= start { bend.units } else { 0 })
+// Whether `other` could be an offer for `asked`. It has the same dates, or else the same lights and
+// either closes sooner or opens later.
+pub spec fn is_variation(other: Lighting, asked: Lighting) -> Bool {
+  was = asked.period
+  now = other.period
+  is_shorter = now.first == was.first and now.last < was.last
+  is_later = now.first > was.first and now.last - now.first == was.last - was.first
+  now == was or (other.lux == asked.lux and other.hours == asked.hours and (is_shorter or is_later))
 }
 
-// Returns the bends in order. The last is an empty one, just past the end of the calendar.
-fn bends(lightings: [Lighting], days: WindowDays) -> List<Bend> {
-  claim every start: Int {
-    gain_at(result, start) == light_on(lightings, start + days) - light_on(lightings, start)
-  }
-
-  claim every i in 0..result.size {
-    every j in 0..i { result[j].start <= result[i].start }
-  }
-
-  claim every bend in result { bend.start >= light.first_calendar_day - days }
-  claim any bend in result { bend.start > light.last_calendar_day }
-
-  var all: List<Bend> = [Bend { start: light.last_calendar_day + 1, units: 0 }]
-  for at, lighting in lightings {
-    invariant every start: Int {
-      gain_at(all, start)
-        == light_on(lightings[..at], start + days) - light_on(lightings[..at], start)
-    }
-
-    units = lighting.daily_units()
-    on = lighting.period.first
-    off = lighting.period.last + 1
-    all.push(Bend { start: on - days, units })
-    all.push(Bend { start: off - days, units: -units })
-    all.push(Bend { start: on, units: -units })
-    all.push(Bend { start: off, units })
-  }
-
-  all.sorted_by(bend => bend.start)
-}
-
-// Returns the room in every window. Neighbors with the same light share a Room, so a display that's
-// booked until 9999 costs no more than one that's as long as the window.
-pub fn rooms_beside(lightings: [Lighting], allowance: Allowance) -> List<Room> {
-  claim every added: Lighting {
-    all_allow(result, added) == fits(lightings + [added], added.period, allowance)
-  }
-
-  days = allowance.window_days
-  var rooms = List<Room>(), start = light.first_calendar_day - days
-  var units = i128(allowance.lux_hours.units), gain: i128 = 0
-  all = bends(lightings, days)
-  prove light_in(lightings, start, days) == 0 by {
-    prove every day: Int {
-      day >= light.first_calendar_day or light_on(lightings, day) == 0
+// Returns rooms that decide whether each variation of `asked` fits. There are few of them, however
+// long the window and the lightings are.
+pub fn rooms_beside(lightings: [Lighting], allowance: Allowance, asked: Lighting) -> List<Room> {
+  claim every other: Lighting {
+    if is_variation(other, asked) {
+      all_allow(result, other) == fits(lightings + [other], other.period, allowance)
     }
   }
 
-  for at, bend in all {
-    // The gain is what the bends so far add up to.
-    invariant gain == all[..at].sum(each => each.units)
-    invariant every i in 0..at { all[i].start <= start }
-    invariant units == allowance.lux_hours.units - light_in(lightings, start, days)
-    invariant are_exact(rooms, lightings, allowance) and reach(rooms, days, start)
-
-    while start < bend.start {
-      invariant are_exact(rooms, lightings, allowance) and reach(rooms, days, start)
-
-      next = if gain == 0 { bend.start } else { start + 1 }
-      prove every each in start..next {
-        light_on(lightings, each + days) - light_on(lightings, each) == gain
-      } by {
-        gain_between(all, at, each)
+  onward = Period { first: asked.period.first, last: light.last_calendar_day }
+  all = slopes_across(lightings, onward, allowance.window_days)
+  var rooms = List<Room>()
+  for at, slope in all {
+    invariant every other: Lighting {
+      if is_variation(other, asked) {
+        all_allow(rooms, other) == every each in all[..at] { has_room(each, allowance, other) }
       }
-
-      proof slides_evenly(lightings, start, next, days, gain)
-      rooms.push(Room { first: start, last: next + days - 2, days, units })
-      units -= gain
-      start = next
     }
 
-    gain += bend.units
+    add_rooms(edit rooms, slope, allowance, asked)
   }
 
-  prove every added: Lighting {
-    all_allow(rooms, added) == fits(lightings + [added], added.period, allowance)
+  prove every other: Lighting {
+    if is_variation(other, asked) {
+      all_allow(rooms, other) == fits(lightings + [other], other.period, allowance)
+    }
   } by {
-    rooms_decide(rooms, lightings, allowance, start, added)
+    slopes_decide(all, lightings, allowance, onward, other)
   }
 
   rooms
 }
 
-// Whether every window in each of the rooms has just what that room says.
-spec fn are_exact(rooms: [Room], lightings: [Lighting], allowance: Allowance) -> Bool {
-  every room in rooms {
-    room.days == allowance.window_days and every start in room.first..room.last - room.days + 2 {
-      room.units == allowance.lux_hours.units - light_in(lightings, start, room.days)
+// Halves the slope until the ends of each part stand alike. Then one room holds all of that part's
+// windows to what its dimmer end has left, and another is just its brighter end.
+fn add_rooms(edit rooms: List<Room>, slope: Slope, allowance: Allowance, asked: Lighting) {
+  require slope.first > asked.period.first - allowance.window_days
+  claim every other: Lighting {
+    if is_variation(other, asked) {
+      all_allow(rooms, other) == (all_allow(old rooms, other) and has_room(slope, allowance, other))
     }
   }
-}
 
-spec fn Room.has_window(self, start: Int) -> Bool { @first <= start and start + @days - 1 <= @last }
+  Slope { first, last, .. } = slope
+  head = room_at(slope, allowance, first)
+  tail = room_at(slope, allowance, last)
+  whole = Room { ..head, last: tail.last, units: max(head.units, tail.units) }
+  if head.units == tail.units {
+    prove every other: Lighting { whole.allows(other) == has_room(slope, allowance, other) } by {
+      whole_is_fair(whole, slope, allowance, other)
+    }
 
-// Whether each window on the calendar that begins before day `end` is in one of the rooms.
-spec fn reach(rooms: [Room], days: Int, end: Int) -> Bool {
-  every start in light.first_calendar_day - days..end {
-    any room in rooms { room.has_window(start) }
-  }
-}
-
-proof fn gain_between(all: [Bend], at: Int, start: Int) {
-  require 0 <= at <= all.size
-  require every i in 0..at { all[i].start <= start },
-    every i in at..all.size { start < all[i].start }
-  claim gain_at(all, start) == all[..at].sum(bend => bend.units)
-}
-
-proof fn slides_evenly(lightings: [Lighting], from: Int, to: Int, days: Int, gain: Int) {
-  decreases to - from
-  require days >= 1 and from < to and (gain == 0 or to == from + 1)
-  require every start in from..to {
-    light_on(lightings, start + days) - light_on(lightings, start) == gain
-  }
-
-  claim light_in(lightings, to, days) == light_in(lightings, from, days) + gain
-  claim every start in from..to {
-    light_in(lightings, start, days) == light_in(lightings, from, days)
-  }
-
-  slopes.window_slides(lightings, to, days)
-  if to > from + 1 { slides_evenly(lightings, from, to - 1, days, gain) }
-}
-
-spec fn days_inside(period: Period, start: Int, days: Int) -> Int {
-  max(min(start + days - 1, period.last) - max(start, period.first) + 1, 0)
-}
-
-proof fn adds_its_days(lightings: [Lighting], added: Lighting, start: Int, days: Int) {
-  require days >= 0
-  claim light_in(lightings + [added], start, days)
-    == light_in(lightings, start, days)
-      + days_inside(added.period, start, days) * (added.lux.units * added.hours.units)
-
-  if days > 0 {
-    adds_its_days(lightings, added, start, days - 1)
-    spec day = start + days - 1
-    prove light_on(lightings + [added], day) == light_on(lightings, day) + light_from(added, day)
-  }
-}
-
-proof fn rooms_decide(
-  rooms: [Room],
-  lightings: [Lighting],
-  allowance: Allowance,
-  end: Int,
-  added: Lighting,
-) {
-  require are_exact(rooms, lightings, allowance)
-  require end > light.last_calendar_day and reach(rooms, allowance.window_days, end)
-  claim all_allow(rooms, added) == fits(lightings + [added], added.period, allowance)
-
-  spec days = allowance.window_days
-  spec period = added.period
-
-  // Each window that's touched is in some room, and has no more of the period's days than that.
-  if all_allow(rooms, added) {
-    prove every start: Int {
-      if touches(period, start, days) {
-        light_in(lightings + [added], start, days) <= allowance.lux_hours.units
+    rooms.push(whole)
+  } else if head.standing(asked) == tail.standing(asked) {
+    tightest = if head.units < tail.units { head } else { tail }
+    prove every other: Lighting {
+      if is_variation(other, asked) {
+        (whole.allows(other) and tightest.allows(other)) == has_room(slope, allowance, other)
       }
     } by {
-      adds_its_days(lightings, added, start, days)
+      two_rooms_decide(head, tail, whole, slope, allowance, asked, other)
     }
-  }
 
-  if fits(lightings + [added], period, allowance) {
-    prove every room in rooms { room.allows(added) } by {
-      // This is the room's window that has the most of the period's days.
-      spec start = min(max(period.first, room.first), room.last - days + 1)
-      adds_its_days(lightings, added, start, days)
+    rooms.push(whole)
+    rooms.push(tightest)
+  } else {
+    middle = first + (last - first) / 2
+    early = Slope { ..slope, last: middle }
+    late = Slope { ..slope, first: middle + 1, units: slope.light_at(middle + 1) }
+    prove every other: Lighting {
+      has_room(slope, allowance, other)
+        == (has_room(early, allowance, other) and has_room(late, allowance, other))
     }
+
+    add_rooms(edit rooms, early, allowance, asked)
+    add_rooms(edit rooms, late, allowance, asked)
+  }
+}
+
+// Returns the room in the slope's one window that begins on day `start`.
+fn room_at(slope: Slope, allowance: Allowance, start: Start) -> Room {
+  days = allowance.window_days
+  units = i128(allowance.lux_hours.units) - slope.light_at(start)
+  Room { first: start, last: start + days - 1, days, units }
+}
+
+// How one window stands toward the show that was asked for. Along a slope, each of these can only
+// change a few times.
+data Standing {
+  has_opening: Bool,  // It begins on or before the show's first day.
+  has_closing: Bool,  // It ends after the show's last day.
+  is_beyond: Bool,    // It begins after the show's last day.
+  is_over: Bool,      // It's over the allowance already.
+  takes_show: Bool,   // It has room for the show's days that are in it.
+  takes_any: Bool,    // It would have room wherever the show was moved.
+}
+
+fn Room.standing(self, asked: Lighting) -> Standing {
+  Period { first, last } = asked.period
+  Standing {
+    has_opening: @first <= first,
+    has_closing: @last > last,
+    is_beyond: @first > last,
+    is_over: @units < 0,
+    takes_show: i128(@days_of(asked.period)) * asked.daily_units() <= @units,
+    takes_any: i128(min(last - first + 1, @days)) * asked.daily_units() <= @units,
   }
 }

@@ -35,3 +35,17 @@ awk 'BEGIN {
   }
 }' > in
 expect_quickly 0 2000 ": recorded o[0-9]* display [0-9]*$"
+
+# Both at once, with a try that's too much, a change, a correction and a display at risk.
+awk 'BEGIN {
+  print "today 2027-01-06"
+  for (i = 1; i <= 5000; i++) {
+    print "object o" i " 600000000 lux-hours per 3652425 days"
+    print "record o" i " display old 1990-03-01 to 1990-03-30 50 lux 8 hours"
+    print "reserve o" i " display hall 2027-01-06 to 9999-12-31 20 lux 8 hours"
+    print "try o" i " loan away 2028-01-06 to 8999-12-31 200 lux 8 hours"
+    print "change o" i " hall 2027-01-06 to 9999-12-31 25 lux 8 hours"
+    print "correct o" i " old 0000-01-01 to 1990-03-30 50 lux 8 hours"
+  }
+}' > in
+expect_quickly 1 5000 ": AT RISK o[0-9]* display hall"
