@@ -2,6 +2,8 @@
 import server/scenarios { CommandResult, run_command }
 import ./main
 
+const still_running = "that display or loan hasn't ended, so it can't be corrected. If it has had more light than was booked, record the extra under a new label"
+
 fn expect_run(input: Str, expected: CommandResult) {
   scenarios.run(main.main, autostart: false, () => { expect run_command("", input) == expected })
 }
@@ -58,8 +60,25 @@ test "a loan can't be corrected on its last day" with scenarios {
     today 2027-03-02
     correct quilt lyon 2027-02-01 to 2027-03-01 50 lux 8 hours
     """
-  stderr = "lightbudget: line 5: that display or loan hasn't ended, so it can't be corrected\n"
-  expect_run(input, CommandResult { exit_code: 2, stderr })
+  expect_run(input, CommandResult {
+    exit_code: 2,
+    stderr: "lightbudget: line 5: {still_running}\n",
+  })
+}
+
+test "a running loan that's too bright can't be corrected, but staff are told what to do"
+    with scenarios {
+  input = """
+    today 2027-01-06
+    object quilt 15000 lux-hours per 365 days
+    reserve quilt loan lyon 2027-11-01 to 2027-11-30 50 lux 8 hours
+    today 2027-11-20
+    correct quilt lyon 2027-11-01 to 2027-11-19 100 lux 8 hours
+    """
+  expect_run(input, CommandResult {
+    exit_code: 2,
+    stderr: "lightbudget: line 5: {still_running}\n",
+  })
 }
 
 test "a correction can't reach today" with scenarios {
