@@ -1,6 +1,10 @@
 // Runs the real main on files that put the past right, by lines that are added at the end.
+import time { Date }
 import server/scenarios { CommandResult, run_command }
+import ./budget { Budget, Entry }
+import ./light { Allowance, Lighting, Lux, Period }
 import ./main
+import ./samples { Few, Show }
 
 const still_running = "that display or loan hasn't ended, so it can't be corrected. If it has had more light than was booked, record the extra under a new label"
 
@@ -79,6 +83,36 @@ test "a running loan that's too bright can't be corrected, but staff are told wh
     exit_code: 2,
     stderr: "lightbudget: line 5: {still_running}\n",
   })
+}
+
+test "on any day of any show, the advice is given, and following it counts all the light" (
+  show: Show,
+  days_shown: Few,
+  extra_lux: Few,
+) {
+  booked = show.lighting(:middle)
+  first = booked.period.first
+  running = Lighting { ..booked, period: Period { first, last: booked.period.last + 1 } }
+  shown = Period { first, last: min(first + days_shown, booked.period.last) }
+  today = Date.from_day_number(shown.last + 1)
+  var budget = Budget.new(Allowance { lux_hours: 1_000_000, window_days: 365 })
+  budget.reserve(
+    Entry { label: "lyon", kind: :loan, lighting: running },
+    Date.from_day_number(first),
+  )
+
+  truth = Lighting { ..booked, period: shown, lux: Lux(booked.lux + Lux(extra_lux)) }
+  var advice = ""
+  _ = budget.correct("lyon", truth, today) catch mistake { advice = mistake.message }
+  expect advice.contains("record the extra")
+
+  // With no allowance, the excess is all the light that has fallen or is still promised.
+  budget.change_allowance(Allowance { lux_hours: 0, window_days: 365 }, today)
+  extra = Entry { label: "extra", kind: :loan, lighting: Lighting { ..truth, lux: Lux(extra_lux) } }
+  counted = budget.record(extra, today)?.excess.units else 0
+  expect counted
+    == truth.daily_units() * i128(shown.last - first + 1)
+      + booked.daily_units() * i128(running.period.last - shown.last)
 }
 
 test "a correction can't reach today" with scenarios {

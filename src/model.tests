@@ -323,7 +323,9 @@ fn Model.correct(edit self, object: Object, request: Request) -> Outcome {
     else return :mistake("the object has no display or loan with that label")
   rows = @rows_of(object).filter(row => row.label == request.label)
   if rows.any(row => row.date >= @today) {
-    return :mistake("that display or loan hasn't ended, so it can't be corrected")
+    return :mistake(
+      "that display or loan hasn't ended, so it can't be corrected. If it has had more light than was booked, record the extra under a new label"
+    )
   }
 
   booking = Booking { ..@booking(object, request, true), is_loan: rows[0].is_loan }
