@@ -36,8 +36,9 @@ add new ones at the end, after a fresh `today` line, and the earlier answers sta
 **Never edit an old line. The program can't tell that you did.** It would decide every later line
 afresh, so a loan that has already taken place might be refused, and its light would no longer
 count. Add a `correct` or an `allowance` line at the end instead. Neither is ever refused for light,
-or changes an earlier answer. If a reserved show didn't run as booked, correct it once it has ended.
-Recording it again would count it twice.
+or changes an earlier answer. If a show that has ended didn't run as booked, correct it. Recording
+it again would count it twice. If it's still running and has had more light than was booked, don't
+wait: [record the extra](#a-running-show-thats-brighter-than-booked).
 
 | Line | What it does |
 |-|-|
@@ -70,6 +71,26 @@ it also prints:
 
     line 10: corrected quilt display autumn, OVER THE ALLOWANCE: 2026-11-20 to 2027-11-19 has 16,900 lux-hours, 1,900 too many
     line 10: AT RISK quilt loan lyon: 2026-11-20 to 2027-11-19 would have 16,900 lux-hours, 1,900 too many
+
+### A running show that's brighter than booked
+
+A show can't be corrected until it has ended. Say that `lyon` was booked at 50 lux, and on
+2027-11-20 Lyon reports that it has been using 100. Record just the extra 50, up to yesterday, under
+a new label:
+
+    today 2027-11-20
+    record quilt loan lyon-extra 2027-11-01 to 2027-11-19 50 lux 8 hours
+
+That light counts at once, so later bookings are judged on it. If the lights stay up, correct
+`lyon-extra` to a later last day as the days pass.
+
+The two entries add up to the true light, so they can stay as they are. **If you later correct the
+loan itself to its true lights, first correct the extra to 0 lux, or it's counted twice.** For a
+loan that stayed at 100 lux to its end:
+
+    today 2027-12-01
+    correct quilt lyon-extra 2027-11-01 to 2027-11-19 0 lux 8 hours
+    correct quilt lyon 2027-11-01 to 2027-11-30 100 lux 8 hours
 
 ### Asking what would fit
 

@@ -115,6 +115,31 @@ test "on any day of any show, the advice is given, and following it counts all t
       + booked.daily_units() * i128(running.period.last - shown.last)
 }
 
+test "README's extra light counts at once, and just once after the loan is corrected"
+    with scenarios {
+  input = """
+    today 2027-01-06
+    object quilt 15000 lux-hours per 365 days
+    reserve quilt loan lyon 2027-11-01 to 2027-11-30 50 lux 8 hours
+    today 2027-11-20
+    record quilt loan lyon-extra 2027-11-01 to 2027-11-19 50 lux 8 hours
+    reserve quilt display winter 2027-12-10 to 2027-12-16 50 lux 8 hours
+    today 2027-12-01
+    correct quilt lyon-extra 2027-11-01 to 2027-11-19 0 lux 8 hours
+    correct quilt lyon 2027-11-01 to 2027-11-30 100 lux 8 hours
+    """
+  stdout = """
+    line 3: reserved quilt loan lyon
+    line 5: recorded quilt loan lyon-extra, OVER THE ALLOWANCE: 2026-12-01 to 2027-11-30 has 19,600 lux-hours, 4,600 too many
+    line 5: AT RISK quilt loan lyon: 2026-12-01 to 2027-11-30 would have 19,600 lux-hours, 4,600 too many
+    line 6: REFUSED quilt display winter: 2026-12-17 to 2027-12-16 would have 22,400 lux-hours, 7,400 too many
+    line 8: corrected quilt loan lyon-extra
+    line 9: corrected quilt loan lyon, OVER THE ALLOWANCE: 2026-12-01 to 2027-11-30 has 24,000 lux-hours, 9,000 too many
+
+    """
+  expect_run(input, CommandResult { exit_code: 1, stdout })
+}
+
 test "a correction can't reach today" with scenarios {
   input = """
     today 2027-01-06

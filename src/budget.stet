@@ -22,7 +22,7 @@ pub table Mistake | message: Str {
   unknown_label   | "the object has no display or loan with that label"
   already_over    | "that display or loan has ended, so it can't be canceled"
   today_goes_back | "today can't move backward"
-  has_days_left   | "that display or loan hasn't ended, so it can't be corrected"
+  has_days_left   | "that display or loan hasn't ended, so it can't be corrected. If it has had more light than was booked, record the extra under a new label"
   no_days_left    | "that display or loan has ended, so it can't be changed"
   moved_into_past | "a first or last day can't be moved to before today"
   alters_past     | "that display or loan has begun, and the light that has fallen can't be changed"
