@@ -152,6 +152,7 @@ test "a loan that's at risk is judged in place of its reservation, which stays" 
     line 6: later: 2028-02-14 to 2028-03-04 50 lux 8 hours
     line 7: fits quilt loan lyon in place of its reservation: 0 lux-hours to spare
     line 8: quilt loan lyon 2027-03-01 to 2027-03-30 50 lux 8 hours
+    line 8: AT RISK quilt loan lyon: 2026-03-31 to 2027-03-30 would have 12,000 lux-hours, 2,000 too many
 
     """
   expect_run(input, CommandResult { exit_code: 1, stdout })
