@@ -124,7 +124,11 @@ fn answers_for(step: Step, outcome: Outcome, before: Model) -> List<Text> {
 
 fn warnings_for(step: Step, after: Model) -> List<Text> {
   :act(object, :record(_) | :correct(_) | :allow(_)) = step else return []
-  after.at_risk(object).map(((booking, outcome)) => {
+  warnings_of(object, after)
+}
+
+fn warnings_of(object: Object, model: Model) -> List<Text> {
+  model.at_risk(object).map(((booking, outcome)) => {
     overrun = overrun_text(outcome, "would have") else panic("what's at risk is over")
     "AT RISK {title(object, booking)}: {overrun}"
   })
@@ -166,7 +170,8 @@ fn Script.add(edit self, step: Step) -> (Text, Text)? {
 
 fn Script.list_objects(edit self) {
   for object in @model.rules.keys() {
-    @write("list {object.name}", listing(object, @model.bookings_of(object)))
+    entries = listing(object, @model.bookings_of(object))
+    @write("list {object.name}", entries + warnings_of(object, @model))
   }
 }
 
@@ -178,6 +183,18 @@ test "the command's answers and exit code agree with the model" (world: World, s
   var script = Script.new(world)
   for step in steps { _ = script.add(step) }
   script.list_objects()
+
+  scenarios.run(main.main, autostart: false, () => { expect script.run() == script.expected })
+}
+
+test "after any line, a list names just the reservations that are at risk" (
+  world: World,
+  steps: List<Step>,
+) with scenarios {
+  var script = Script.new(world)
+  for step in steps {
+    if script.add(step) is none { script.list_objects() }
+  }
 
   scenarios.run(main.main, autostart: false, () => { expect script.run() == script.expected })
 }
