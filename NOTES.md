@@ -19,8 +19,8 @@
 6. Light that has fallen on my object changes only by a correction that names that display or loan,
    and no correction or new allowance drops or alters any other.
 7. Canceling frees that booking's remaining light, and touches no other booking or object.
-8. After a record, a correction or a new allowance, I'm told of exactly those reservations whose
-   remaining days touch a window that's over.
+8. After a record, a correction or a new allowance, and in a `list`, I'm told of exactly those
+   reservations whose days from today on touch a window that's over.
 9. Neither a correction nor a new allowance puts unchecked light on today or a later day.
 10. Whatever a try says fits, or offers, is accepted if I reserve it next, under a free label, after
     canceling what it replaces. So is a change to it, if what it replaces hasn't begun. Each offer

@@ -51,7 +51,7 @@ wait: [record the extra](#a-running-show-thats-brighter-than-booked).
 | `change OBJECT LABEL DATE to DATE N lux N hours` | Gives a reservation with days left these dates and lights, if they fit. Otherwise it stays as it was. |
 | `correct OBJECT LABEL DATE to DATE N lux N hours` | Replaces the dates and lights of a display or loan that ended before today, and flags it like a record. The new dates have to end before today too. |
 | `allowance OBJECT N lux-hours per N days` | Gives an object a new allowance and window length. Every later line judges all of its light by them, past light too. |
-| `list OBJECT` | Prints the object's displays and loans, by their first day. |
+| `list OBJECT` | Prints the object's displays and loans, by their first day, and then those that are at risk today. |
 
 - Both dates are included, and the hours are for each day. Lux and hours may have two decimal
   places, and an allowance four.
@@ -60,9 +60,10 @@ wait: [record the extra](#a-running-show-thats-brighter-than-booked).
 - Lines end with LF or CR LF. Any other kind of line break inside a line is an error, even in a
   comment.
 
-After a `record`, a `correct` or an `allowance`, it names each of that object's reservations whose
-days from today on touch a window that's over the allowance, whether or not that line caused it.
-They're in `list`'s order, each with its worst such window, and they stay, for staff to decide on.
+After a `record`, a `correct`, an `allowance` or a `list`, it names each of that object's
+reservations whose days from today on touch a window that's over the allowance, whether or not that
+line caused it. They're in `list`'s order, each with its worst such window, and they stay, for staff
+to decide on. An old warning stays among the answers too, so add a `list` to see what's at risk now.
 With this added to season.txt:
 
     correct quilt autumn 2026-11-20 to 2026-12-10 50 lux 8 hours

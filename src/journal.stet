@@ -147,14 +147,15 @@ fn judged(name: Str, judgment: Judgment) -> Text {
   }
 }
 
-// Lists an object's displays and loans by their first day.
+// Lists an object's displays and loans by their first day, and then those at risk.
 fn list(collection: Collection, object: Str) -> Answer {
   entries = collection.budget(object).entries.sorted_by(entry => entry.lighting.period.first)
   if entries.is_empty() {
     return Answer { lines: ["{object} has no displays or loans"] }
   }
 
-  Answer { lines: entries.map(entry => "{title(object, entry)} {terms(entry.lighting)}") }
+  lines = entries.map(entry => "{title(object, entry)} {terms(entry.lighting)}")
+  Answer { lines }.with_risks(collection, object)
 }
 
 fn terms(lighting: Lighting) -> Text {
