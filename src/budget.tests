@@ -260,7 +260,7 @@ test "a change needs a reservation with days left, and moves no day into the pas
   expect budget.rebook("summer", longer, today) == "unknown_label"
   expect budget.rebook("spring", longer, date("2027-04-09")) == "today_goes_back"
   expect budget.rebook("spring", lit(each("2027-03-31", "2027-04-09"), "2027-04-11", 50, 8), today)
-    == "moved_into_past"
+    == "alters_past"
   expect budget.rebook("spring", lit("2027-04-01", "2027-04-09", 50, 8), today) == "moved_into_past"
   expect budget.rebook("spring", longer, today) == "changed"
   expect budget.rebook("spring", lit("2027-04-01", "2027-04-20", 50, 8), date("2027-04-12"))
@@ -279,14 +279,19 @@ test "a change can't dim, brighten or drop the days that have been lit" {
   expect budget.rebook("spring", wanted, date("2027-04-02")) == "alters_past"
 }
 
-test "a show that has begun can change in any way that keeps each past day's lux-hours" {
+test "a show that has begun can move only its last day, even if it's dark" {
   var budget = budget_of(12_000, 365)
   expect budget.book("spring", lit("2027-04-01", "2027-04-30", 50, 8)) == "reserved"
   expect budget.book("dark", lit("2027-04-01", "2027-04-30", 0, 8)) == "reserved"
+  expect budget.book("shut", lit("2027-04-01", "2027-04-30", 50, 0)) == "reserved"
   today = date("2027-04-10")
-  expect budget.rebook("spring", lit("2027-04-01", "2027-04-10", 40, 10), today) == "changed"
+  expect budget.rebook("spring", lit("2027-04-01", "2027-04-10", 40, 10), today) == "alters_past"
   expect budget.rebook("dark", lit("2027-04-01", "2027-04-29", 1, 8), today) == "alters_past"
-  expect budget.rebook("dark", lit("2027-04-10", "2027-04-29", 50, 8), today) == "changed"
+  expect budget.rebook("dark", lit("2027-04-01", "2027-04-29", 0, 7), today) == "alters_past"
+  expect budget.rebook("dark", lit("2027-04-10", "2027-04-29", 50, 8), today) == "alters_past"
+  expect budget.rebook("shut", lit("2027-04-01", "2027-04-29", 40, 0), today) == "alters_past"
+  expect budget.rebook("spring", lit("2027-04-01", "2027-04-10", 50, 8), today) == "changed"
+  expect budget.rebook("dark", lit("2027-04-01", "2027-05-29", 0, 8), today) == "changed"
 }
 
 test "a running show's change is judged only by the windows that it touches from today on" {

@@ -153,17 +153,23 @@ test "a first day can't be moved to before today" with scenarios {
   expect_run(input, CommandResult { exit_code: 2, stderr })
 }
 
-test "dimming or postponing a running loan doesn't hand back the light that has fallen"
-    with scenarios {
-  terms = each("2027-11-01 to 2027-11-30 25 lux", "2027-11-20 to 2027-12-19 50 lux")
+test "a running loan's first day and lights have to stay as booked" with scenarios {
+  terms = each(
+    "2027-11-01 to 2027-11-30 25 lux 8 hours",
+    "2027-11-01 to 2027-11-30 40 lux 10 hours",
+    "2027-11-20 to 2027-12-19 50 lux 8 hours",
+    "2027-11-20 to 2027-11-25 50 lux 8 hours",
+    "2027-11-19 to 2027-11-25 50 lux 8 hours",
+  )
   input = """
     today 2027-01-06
     object quilt 15000 lux-hours per 365 days
     reserve quilt loan lyon 2027-11-01 to 2027-11-30 50 lux 8 hours
     today 2027-11-20
-    change quilt lyon {terms} 8 hours
+    change quilt lyon {terms}
+    list quilt
     """
-  complaint = "that display or loan has begun, and the light that has fallen can't be changed"
+  complaint = "that display or loan has begun, so only its last day can be changed. Write its first day and lights as booked"
   expect_run(input, CommandResult { exit_code: 2, stderr: "lightbudget: line 5: {complaint}\n" })
 }
 
