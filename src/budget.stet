@@ -55,6 +55,7 @@ pub type Budget {
   claim every method { @first_unlit >= old @first_unlit }
   claim every method except [change_allowance] { @allowance == old @allowance }
   claim every method except [correct] { @remembers(old self, @first_unlit) }
+  claim every method except [correct] { @keeps_past_lights(old self, @first_unlit) }
   claim every method { @books_safely(old self, @first_unlit) }
   claim every method except [cancel, change, correct] { @keeps_entries(old self) }
 
@@ -108,6 +109,20 @@ pub spec fn Budget.remembers(self, before: Budget, now: Int) -> Bool {
   every day: Int {
     if day < now {
       light_on(@lightings(), day) >= light_on(before.lightings(), day)
+    }
+  }
+}
+
+// Whether each show that had begun in `before` still has just the same days before day `now`, with
+// the same lux and the same hours.
+pub spec fn Budget.keeps_past_lights(self, before: Budget, now: Int) -> Bool {
+  every was in before.entries {
+    was.lighting.period.first >= now or any entry in @entries {
+      entry.label == was.label
+        and entry.lighting.period.first == was.lighting.period.first
+        and min(entry.lighting.period.last, now - 1) == min(was.lighting.period.last, now - 1)
+        and entry.lighting.lux == was.lighting.lux
+        and entry.lighting.hours == was.lighting.hours
     }
   }
 }
@@ -232,6 +247,7 @@ internal spec fn Budget.has_booked(self, before: Budget, entry: Entry, today: Da
     and @allowance == before.allowance
     and @first_unlit == today.day_number()
     and @remembers(before, @first_unlit)
+    and @keeps_past_lights(before, @first_unlit)
     and @books_safely(before, @first_unlit)
 }
 

@@ -53,6 +53,13 @@ pub type Collection { pub readonly today: Date, pub readonly budgets: Map<Text, 
     }
   }
 
+  // Only a correction changes a past day's lux or hours.
+  claim every method except [correct] {
+    every name, before in old @budgets {
+      @budgets.get(name) is some(after) and after.keeps_past_lights(before, @today.day_number())
+    }
+  }
+
   // Only canceling, changing or correcting drops or alters a display or a loan.
   claim every method except [cancel, change, correct] {
     every name, before in old @budgets {

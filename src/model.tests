@@ -335,13 +335,6 @@ fn Model.correct(edit self, object: Object, request: Request) -> Outcome {
   verdict(@rules[object], @rows_of(object), booking)
 }
 
-// Each day before today on which these rows gave any light, and how much.
-fn Model.fallen(self, rows: [LitDay]) -> List<(Date, Int)> {
-  rows
-    .map(row => (row.date, row.lux * row.hours))
-    .filter(((date, light)) => date < @today and light > 0)
-}
-
 fn Model.change(edit self, object: Object, booking: Booking) -> Outcome {
   at = @rows.find_where(row => row.object == object and row.label == booking.label)
     else return :mistake("the object has no display or loan with that label")
@@ -350,15 +343,18 @@ fn Model.change(edit self, object: Object, booking: Booking) -> Outcome {
     return :mistake("that display or loan has ended, so it can't be changed")
   }
 
-  ends = [(rows[0].date, booking.first), (rows[rows.size - 1].date, booking.last)]
-  if ends.any(((was, wanted)) => wanted != was and wanted < @today) {
-    return :mistake("a first or last day can't be moved to before today")
+  booked = rows[0]
+  is_as_booked =
+    (booking.first, booking.lux, booking.hours) == (booked.date, booked.lux, booked.hours)
+  if booked.date < @today and not is_as_booked {
+    return :mistake(
+      "that display or loan has begun, so only its last day can be changed. Write its first day and lights as booked"
+    )
   }
 
-  if @fallen(booking.rows(object)) != @fallen(rows) {
-    return :mistake(
-      "that display or loan has begun, and the light that has fallen can't be changed"
-    )
+  ends = [(booked.date, booking.first), (rows[rows.size - 1].date, booking.last)]
+  if ends.any(((was, wanted)) => wanted != was and wanted < @today) {
+    return :mistake("a first or last day can't be moved to before today")
   }
 
   after = @rows[..at] + booking.rows(object) + @rows[at..].filter(row => not rows.has(row))
