@@ -1,11 +1,7 @@
 # Notes
 
 ## Open questions about the spec
-- Should one `change` be able to dim, brighten or postpone a show that has begun? The ticket gives a
-  reservation its new dates and lights "in place of its old ones". For such a show that would rewrite
-  light that has fallen, against rule 6, so it's a bad line. Staff try the rest of the show, cancel,
-  and reserve it under a new label. To allow it, a label would have to hold several stretches of
-  light, and `list` and `correct` would need a form for those.
+None.
 
 ## Rules that must always hold
 1. No booking takes my object over the allowance then in force, counting the corrected light, in any
@@ -32,6 +28,10 @@
 14. A reservation that I've just changed isn't at risk.
 15. A change touches no other booking or object. The reservation keeps its label, its kind and its
     order of entry.
+16. A change leaves every past day of a show with the lux and the hours that it had, even at 0 lux
+    or 0 hours.
+17. However far off the last day and however long the window, I get the same worst window, exact
+    excess and offers as a count of every day would give, without waiting for one.
 
 ## Other rules
 - Loans and displays count alike. The word only tells staff which is which.
@@ -49,9 +49,8 @@
 - In `list`, entries with the same first day are in the order that they were entered, even after a
   correction or a change.
 - A reservation that opens today hasn't begun, so all of it can be changed.
-- A change to a show that has begun has to leave each past day's lux-hours as they were. So 50 lux
-  for 8 hours may become 40 lux for 10, which `list` then shows for all of its days, and a show at
-  0 lux or 0 hours may be moved to open today or later.
+- If a change to a show that has begun is wrong in two ways, it's told to write the first day and
+  lights as booked before it's told that a day is in the past.
 - A change to the same dates and lights is judged like any other, so it's refused if the reservation
   is at risk.
 - A new allowance has the same limits as an object's first. It flags no window that's wholly past.
@@ -75,7 +74,7 @@
   requests. Nothing that's done to the copy reaches the Collection.
 - Names and labels are compared exactly, so `Quilt` and `quilt` are two objects.
 - A window is from 1 to 3,652,425 days, which is the calendar from year 0 to year 9999. One that
-  runs off the calendar is named by its days on it. A search at the longest window takes about 60 ms.
+  runs off the calendar is named by its days on it.
 - A number with too many decimal places is rejected, and never rounded. Zeros count, so `1.500 lux`
   is rejected. An allowance may have four, so `15.000 lux-hours` is fifteen.
 - `day` and `hour` may be written for `days` and `hours`.

@@ -119,7 +119,8 @@ reservation`.
 
 ### Changing a reservation
 
-To take a try's offer, copy it into a `change` line. Line 10 above put the loan at risk, so add:
+To take a try's offer for a show that hasn't begun, copy it into a `change` line. Line 10 above put
+the loan at risk, so add:
 
     try quilt loan lyon 2027-11-01 to 2027-11-30 50 lux 8 hours
 
@@ -136,11 +137,11 @@ Otherwise it's `REFUSED`, even if it asks for less light than before, and the re
 it was. It changes one object, so the rest of an exhibition stays as booked. It's a bad line if the
 show has ended, or if its first or last day is moved to before today.
 
-**Once a show has begun, a change can move its last day, but can't alter the light that has
-fallen.** Write the first day and the lights as they were booked. A line that would give any past
-day more or fewer lux-hours is a bad line. To dim or postpone the rest of such a show, try it under
-its label. Then cancel it, and reserve what fits or is offered under a new label, since the days
-that were shown keep the old one.
+**Once a show's first day is before today, a change can move only its last day.** Write the first
+day and the lights as booked. Any other first day, lux or hours is a bad line, even for a show at 0
+lux or 0 hours. A try begins today or later, so take just the last day from its `shorter` offer. To
+dim, brighten or postpone the rest of such a show, try it under its label. Then cancel it, and
+reserve what fits or is offered under a new label, since the days that were shown keep the old one.
 
 ### Booking an exhibition
 
@@ -234,13 +235,13 @@ Canceling and changing:
   earlier day. A show that hadn't begun gives up its label. One that had keeps it, and only its last
   day changes.
 - A change is a mistake exactly when the label is unknown, the show has ended, its first or last day
-  is moved to before today, or a day before today would get more or less light.
+  is moved to before today, or the show has begun and is given another first day, lux or hours.
 - Any other change is accepted exactly when every window that its new days touch, from today on,
   would be within the allowance. Otherwise it's refused, with the worst of those windows and its
   exact excess.
 - A change replaces just that entry's dates and lights. The entry keeps its label, its kind and its
   order of entry, and straight afterward it isn't at risk (proved.stet). Each day before today keeps
-  its light, though not always its lux: 50 lux for 8 hours may become 40 for 10.
+  its light.
 
 Records, corrections and new allowances:
 
@@ -281,6 +282,8 @@ Always:
   takes light from a day before today, only `change_allowance` changes an allowance, and only a
   cancel, a change or a correction drops or alters an entry. A method that's added later has to
   prove this too.
+- A show that has begun keeps just the same days before today, with the same lux and the same hours,
+  through every method but a correction.
 
 Dates:
 

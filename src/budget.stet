@@ -25,7 +25,7 @@ pub table Mistake | message: Str {
   has_days_left   | "that display or loan hasn't ended, so it can't be corrected. If it has had more light than was booked, record the extra under a new label"
   no_days_left    | "that display or loan has ended, so it can't be changed"
   moved_into_past | "a first or last day can't be moved to before today"
-  alters_past     | "that display or loan has begun, and the light that has fallen can't be changed"
+  alters_past     | "that display or loan has begun, so only its last day can be changed. Write its first day and lights as booked"
 }
 
 // A reservation that would go over the allowance. It changes no entry.
@@ -387,13 +387,16 @@ pub fn Budget.correct(edit self, label: Str, lighting: Lighting, today: Date) ->
 }
 
 // Whether it makes sense to change `booked` to `wanted` on day `now`, whatever the allowance. It
-// has days left, neither end is moved into the past, and each past day would keep its light.
+// has days left, neither end is moved into the past, and if it has begun, only its last day moves.
 spec fn may_become(booked: Lighting, wanted: Lighting, now: Int) -> Bool {
   booked.period.last >= now
     and wanted.period.last >= now
-    and (wanted.period.first >= now or wanted.period.first == booked.period.first)
-    and every day: Int {
-      day >= now or light_from(wanted, day) == light_from(booked, day)
+    and if booked.period.first < now {
+      wanted.period.first == booked.period.first
+        and wanted.lux == booked.lux
+        and wanted.hours == booked.hours
+    } else {
+      wanted.period.first >= now
     }
 }
 
@@ -438,8 +441,8 @@ pub spec fn Budget.keeps_past(self, before: Budget, now: Int) -> Bool {
 }
 
 // Gives a reservation with days left new dates and lights, unless a window that its new days touch,
-// from today on, would be over the allowance. If it has begun, its earlier days have to keep their
-// light, which only a correction may change.
+// from today on, would be over the allowance. If it has begun, only its last day may move, since
+// only a correction may change the lights of a past day.
 pub fn Budget.change(edit self, label: Str, lighting: Lighting, today: Date)
     fails Refusal | Mistake {
   spec now = today.day_number()
@@ -470,18 +473,13 @@ pub fn Budget.change(edit self, label: Str, lighting: Lighting, today: Date)
 fn check_change(booked: Lighting, wanted: Lighting, now: DayNumber) fails Mistake {
   claim succeeds == may_become(booked, wanted, now)
 
-  // If any past day's light would change, the first day's would.
-  prove light_from(booked, booked.period.first) == booked.daily_units()
-
   if booked.period.last < now { fail Mistake.no_days_left }
   is_moved = wanted.period.first != booked.period.first
+  is_relit = wanted.lux != booked.lux or wanted.hours != booked.hours
+  if booked.period.first < now and (is_moved or is_relit) { fail Mistake.alters_past }
   if wanted.period.last < now or (is_moved and wanted.period.first < now) {
     fail Mistake.moved_into_past
   }
-
-  // A show that has begun can only move to today or later, which would leave its past days dark.
-  past_units = if is_moved { 0 } else { wanted.daily_units() }
-  if booked.period.first < now and past_units != booked.daily_units() { fail Mistake.alters_past }
 }
 
 // Gives the object a new allowance, by which all of its light is judged from now on, past light

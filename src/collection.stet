@@ -305,7 +305,7 @@ pub fn Collection.correct(edit self, object: Str, label: Str, lighting: Lighting
 }
 
 // Gives one object's reservation new dates and lights, or fails with a Refusal if they would be
-// over the allowance. If it has begun, its days before today have to keep their light.
+// over the allowance. If it has begun, only its last day may move.
 pub fn Collection.change(edit self, object: Str, label: Str, lighting: Lighting)
     fails Refusal | Mistake | CollectionMistake {
   spec now = (old @today).day_number()
