@@ -97,6 +97,13 @@ test "a bad line stops the run, and no booking is confirmed" with scenarios {
   })
 }
 
+test "an allowance that's written as it's printed is told about its comma" with scenarios {
+  with_tool(() => {
+    expect run_lines(["object lace 15,000 lux-hours per 365 days"])
+      == rejected("line 3: write '15,000' without a comma, and use a point for decimals")
+  })
+}
+
 test "odd files" with scenarios {
   with_tool(() => {
     write_file(
