@@ -13,6 +13,12 @@ fn decimal(units: Int, places: Size, has_commas: Bool = false) -> Text {
   if fraction.is_empty() { digits } else { "{digits}.{fraction}" }
 }
 
+fn counted(amount: Str, unit: Str) -> Text {
+  if amount == "1" { "1 {unit}" } else { "{amount} {unit}s" }
+}
+
+fn lux_hours(units: Int) -> Text { counted(decimal(units, 4, true), "lux-hour") }
+
 fn kind_and_label(booking: Booking) -> Text {
   "{if booking.is_loan { "loan" } else { "display" }} {booking.label.name}"
 }
@@ -20,7 +26,7 @@ fn kind_and_label(booking: Booking) -> Text {
 fn title(object: Object, booking: Booking) -> Text { "{object.name} {kind_and_label(booking)}" }
 
 fn dates_and_light(booking: Booking) -> Text {
-  light = "{decimal(booking.lux, 2)} lux {decimal(booking.hours, 2)} hours"
+  light = "{decimal(booking.lux, 2)} lux {counted(decimal(booking.hours, 2), "hour")}"
   "{booking.first} to {booking.last} {light}"
 }
 
@@ -61,15 +67,13 @@ fn line_for(step: Step, before: Model) -> Text {
 
 fn overrun_text(outcome: Outcome, verb: Str) -> Text? {
   :over(first, last, total, excess) = outcome else return none
-  "{first} to {last} {verb} {decimal(total, 4, true)} lux-hours, {decimal(excess, 4, true)} too many"
+  "{first} to {last} {verb} {lux_hours(total)}, {decimal(excess, 4, true)} too many"
 }
 
 fn finding_text(object: Object, show: Booking, finding: Finding) -> Text {
   var name = title(object, show)
   if finding.is_rescue { name.add(" in place of its reservation") }
-  if finding.spare is some(spare) {
-    return "fits {name}: {decimal(spare, 4, true)} lux-hours to spare"
-  }
+  if finding.spare is some(spare) { return "fits {name}: {lux_hours(spare)} to spare" }
 
   overrun = overrun_text(finding.outcome, "would have") else panic("what has no spare is over")
   "TOO MUCH {name}: {overrun}"

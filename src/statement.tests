@@ -67,7 +67,7 @@ test "dates have to exist, and be in order" {
 
 test "a number that's out of range or too fine is rejected, and never rounded" {
   march = "record q loan a 2027-03-01 to 2027-03-31"
-  for lux in ["-1", "50.001", "1,000", "100000000000000000", "bright"] {
+  for lux in ["-1", "50.001", "dim,low", "100000000000000000", "bright"] {
     expect complaint("{march} {lux} lux 8 hours")
       == "expected 0 to 92 quadrillion lux, with at most 2 decimal places, but found '{lux}'"
   }
@@ -86,6 +86,39 @@ test "a number that's out of range or too fine is rejected, and never rounded" {
   for days in ["0", "1.5", "3652426"] {
     expect complaint("{keyword} q 1 lux-hours per {days} days")
       == "expected 1 to 3652425 days, but found '{days}'"
+  }
+}
+
+test "any number with a comma, in any place for one, is told to leave it out" (
+  before: u32?,
+  after: u16?,
+  has_decimals: Bool,
+) {
+  whole = if before is none and after is none {
+    "0"
+  } else {
+    before.map(digits => "{digits}") else ""
+  }
+
+  drawn = "{whole},{after.map(digits => "{digits}") else ""}{if has_decimals { ".5" } else { "" }}"
+  number = each(drawn, "1,000", "1.234.567,5")
+  lights = ["{number} lux 8 hours", "50 lux {number} hours"]
+  var lines = List<Text>()
+  for start in [
+    "record q loan a", "reserve q loan a", "try q r loan a", "change q a", "correct q a",
+  ] {
+    lines += lights.map(each => "{start} 2027-03-01 to 2027-03-31 {each}")
+  }
+
+  for start in ["object q", "allowance q"] {
+    lines += [
+      "{start} {number} lux-hours per 365 days",
+      "{start} 15000 lux-hours per {number} days",
+    ]
+  }
+
+  for line in lines {
+    expect complaint(line) == "write '{number}' without a comma, and use a point for decimals"
   }
 }
 
