@@ -77,5 +77,6 @@ None.
   runs off the calendar is named by its days on it.
 - A number with too many decimal places is rejected, and never rounded. Zeros count, so `1.500 lux`
   is rejected. An allowance may have four, so `15.000 lux-hours` is fifteen.
-- `day` and `hour` may be written for `days` and `hours`.
+- `day` and `hour` may be written for `days` and `hours`. An allowance is always written with
+  `lux-hours`, though exactly one prints as `1 lux-hour`, like `1 hour`.
 - A control character in a name or a label is printed as U+FFFD.

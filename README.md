@@ -54,7 +54,7 @@ wait: [record the extra](#a-running-show-thats-brighter-than-booked).
 | `list OBJECT` | Prints the object's displays and loans, by their first day, and then those that are at risk today. |
 
 - Both dates are included, and the hours are for each day. Lux and hours may have two decimal
-  places, and an allowance four.
+  places, and an allowance four. Write a number without commas, and with a point for decimals.
 - A name or a label is one word. No two of an object's displays and loans may share a label.
 - Blank lines, and lines that begin with `#`, are skipped.
 - Lines end with LF or CR LF. Any other kind of line break inside a line is an error, even in a

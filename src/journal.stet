@@ -2,7 +2,7 @@
 import printf
 import ./budget { Entry, Judgment, Mistake, Refusal }
 import ./collection { Collection, CollectionMistake, ExhibitionRefusal }
-import ./light { Lighting }
+import ./light { Exposure, Lighting }
 import ./overruns { Overrun }
 import ./statement { BadLine, Statement }
 
@@ -142,7 +142,7 @@ fn offered(kind: Str, offer: Lighting?) -> Text { "{kind}: {offer.map(terms) els
 fn judged(name: Str, judgment: Judgment) -> Text {
   place = if judgment.is_rescue { " in place of its reservation" } else { "" }
   match judgment.fit {
-    :spare(spare) => "fits {name}{place}: {spare} lux-hours to spare"
+    :spare(spare) => "fits {name}{place}: {lux_hours(spare)} to spare"
     :over(worst) => "TOO MUCH {name}{place}: {describe(worst, "would have")}"
   }
 }
@@ -161,7 +161,13 @@ fn list(collection: Collection, object: Str) -> Answer {
 fn terms(lighting: Lighting) -> Text {
   lux = lighting.lux.text().without_trailing_zeros()
   hours = lighting.hours.text().without_trailing_zeros()
-  "{lighting.period} {lux} lux {hours} hours"
+  "{lighting.period} {lux} lux {with_unit(hours, "hour")}"
+}
+
+fn lux_hours(exposure: Exposure) -> Text { with_unit(exposure.text(), "lux-hour") }
+
+fn with_unit(amount: Str, unit: Str) -> Text {
+  if amount == "1" { "{amount} {unit}" } else { "{amount} {unit}s" }
 }
 
 fn title(object: Str, entry: Entry) -> Text { "{object} {entry.kind.name} {entry.label}" }
@@ -173,5 +179,5 @@ fn title_of(collection: Collection, object: Str, label: Str) -> Text {
 }
 
 fn describe(worst: Overrun, verb: Str) -> Text {
-  "{worst.window.period()} {verb} {worst.window.exposure} lux-hours, {worst.excess} too many"
+  "{worst.window.period()} {verb} {lux_hours(worst.window.exposure)}, {worst.excess} too many"
 }

@@ -74,11 +74,20 @@ fn wrong_word(expected: Str, word: Str) -> BadLine {
   BadLine { message: "expected {expected}, but found '{word}'" }
 }
 
+// A comma may be meant to group the thousands or to begin the decimals, so it's never guessed at.
+fn wrong_number(expected: Str, word: Str) -> BadLine {
+  if word.has(',') and word.bytes.any(byte => byte.is_digit()) {
+    return BadLine { message: "write '{word}' without a comma, and use a point for decimals" }
+  }
+
+  wrong_word(expected, word)
+}
+
 fn parse_allowance(amount: Str, days: Str) -> Allowance {
   Allowance {
     lux_hours: light.read_lux_hours(amount)
-      else fail wrong_word("0 to 922 trillion lux-hours, with at most 4 decimal places", amount),
-    window_days: parse_window_days(days) else fail wrong_word("1 to 3652425 days", days),
+      else fail wrong_number("0 to 922 trillion lux-hours, with at most 4 decimal places", amount),
+    window_days: parse_window_days(days) else fail wrong_number("1 to 3652425 days", days),
   }
 }
 
@@ -109,9 +118,9 @@ fn parse_lighting(keyword: Str, words: [Str]) -> Lighting {
     period: Period.between(parse_date(first), parse_date(last))
       else fail BadLine { message: "the last day is before the first" },
     lux: light.read_lux(lux)
-      else fail wrong_word("0 to 92 quadrillion lux, with at most 2 decimal places", lux),
+      else fail wrong_number("0 to 92 quadrillion lux, with at most 2 decimal places", lux),
     hours: light.read_hours(hours)
-      else fail wrong_word("0 to 24 hours, with at most 2 decimal places", hours),
+      else fail wrong_number("0 to 24 hours, with at most 2 decimal places", hours),
   }
 }
 
