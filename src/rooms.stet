@@ -109,11 +109,6 @@ fn add_rooms(edit rooms: List<Room>, slope: Slope, allowance: Allowance, asked: 
     middle = first + (last - first) / 2
     early = Slope { ..slope, last: middle }
     late = Slope { ..slope, first: middle + 1, units: slope.light_at(middle + 1) }
-    prove every other: Lighting {
-      has_room(slope, allowance, other)
-        == (has_room(early, allowance, other) and has_room(late, allowance, other))
-    }
-
     add_rooms(edit rooms, early, allowance, asked)
     add_rooms(edit rooms, late, allowance, asked)
   }

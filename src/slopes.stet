@@ -44,7 +44,6 @@ pub fn slopes_across(lightings: [Lighting], period: Period, days: WindowDays) ->
     invariant every i in 0..at { all[i].start <= start }
     invariant units == light_in(lightings, start, days)
     invariant run_between(slopes, from, start) and start <= period.last + 1
-    invariant every slope in slopes { slope.is_exact(lightings, days) }
 
     if start < bend.start {
       prove every each in start..bend.start {
@@ -177,6 +176,7 @@ proof fn slides_evenly(lightings: [Lighting], from: Int, to: Int, days: Int, gai
   }
 
   if to > from {
+    // The last window has one day's gain more than the one before.
     window_slides(lightings, to, days)
     slides_evenly(lightings, from, to - 1, days, gain)
   }

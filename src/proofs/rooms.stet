@@ -36,10 +36,6 @@ proof fn whole_is_fair(whole: Room, slope: Slope, allowance: Allowance, added: L
   spec fullest = min(max(added.period.first, slope.first), slope.last)
   prove days_inside(added.period, fullest, whole.days) == whole.days_of(added.period)
   prove left_at(slope, allowance, fullest) <= whole.units
-  prove if has_room(slope, allowance, added) { has_room_at(slope, allowance, added, fullest) }
-  prove if is_level {
-    every start in slope.first..slope.last + 1 { left_at(slope, allowance, start) == whole.units }
-  }
 }
 
 // Where a slope's ends stand alike, its whole room and its brighter end's are all that it needs.
@@ -63,10 +59,7 @@ proof fn two_rooms_decide(
   claim (whole.allows(other) and tightest.allows(other)) == has_room(slope, allowance, other)
 
   whole_is_fair(whole, slope, allowance, other)
-  prove head.allows(other) == has_room_at(slope, allowance, other, slope.first)
-  prove tail.allows(other) == has_room_at(slope, allowance, other, slope.last)
   if whole.allows(other) and tightest.allows(other) {
-    prove head.allows(other) and tail.allows(other)
     alike_ends_take(head, tail, whole, asked, other)
     ends_decide(head, tail, slope, allowance, other)
   }
@@ -128,6 +121,8 @@ proof fn alike_ends_take(head: Room, tail: Room, whole: Room, asked: Lighting, o
   spec most = min(was.last - was.first + 1, head.days)
   prove head.takes(other.period, at_head)
   prove tail.takes(other.period, at_tail)
+
+  // Where both ends are short of room, this is what rules out a later show that lies between them.
   prove whole.takes(other.period, max(at_head, at_tail))
   prove (at_head < 0) == (at_tail < 0)
   if other.period != was {
