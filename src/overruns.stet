@@ -84,11 +84,14 @@ pub fn worst_overruns(
 
   if periods.is_empty() { return [] }
 
-  days = until_last_opening(span(periods), lightings)
-  proof windows.only_fades(lightings, days.last, allowance.window_days)
-  worst = worst_overrun(lightings, days, allowance) else return List.filled(periods.size, none)
-  if periods.all(period => shares_a_day(worst.window, period)) {
-    return List.filled(periods.size, some(worst))
+  // No window spans a gap this long, so one search would seldom settle the risks on both sides.
+  if not has_gap(periods, allowance.window_days + lightings.size) {
+    days = until_last_opening(span(periods), lightings)
+    proof windows.only_fades(lightings, days.last, allowance.window_days)
+    worst = worst_overrun(lightings, days, allowance) else return List.filled(periods.size, none)
+    if periods.all(period => shares_a_day(worst.window, period)) {
+      return List.filled(periods.size, some(worst))
+    }
   }
 
   half = periods.size / 2
@@ -98,6 +101,14 @@ pub fn worst_overruns(
 
 fn shares_a_day(window: Window, period: Period) -> Bool {
   window.start <= period.last and period.first < window.start + window.days
+}
+
+fn has_gap(periods: [Period], days: Int) -> Bool {
+  for i in 1..periods.size {
+    if periods[i].first - periods[i - 1].last > days { return true }
+  }
+
+  false
 }
 
 // Returns the days from the earliest of these to the latest.
@@ -114,7 +125,7 @@ fn span(periods: [Period]) -> Period {
 }
 
 // Cuts `period` short on the last day that any lighting begins. No window that begins after that
-// can be worse, so a display that's booked until 9999 needn't be followed to its end.
+// can be worse, so a display that's booked until 9999 doesn't widen the search.
 fn until_last_opening(period: Period, lightings: [Lighting]) -> Period {
   claim result.first == period.first and result.last <= period.last
   claim result.last == period.last
