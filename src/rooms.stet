@@ -52,6 +52,7 @@ pub fn rooms_beside(lightings: [Lighting], allowance: Allowance, asked: Lighting
   onward = Period { first: asked.period.first, last: light.last_calendar_day }
   all = slopes_across(lightings, onward, allowance.window_days)
   var rooms = List<Room>()
+  rooms.reserve(2 * all.size)
   for at, slope in all {
     invariant every other: Lighting {
       if is_variation(other, asked) {

@@ -38,6 +38,7 @@ pub fn slopes_across(lightings: [Lighting], period: Period, days: WindowDays) ->
   all = bends(lightings, days, from, period.last + 1)
   var slopes = List<Slope>(), start = from
   var units = window_light(lightings, from, days), gain: i128 = 0
+  slopes.reserve(all.size)
   for at, bend in all {
     // The gain is what the bends so far add up to.
     invariant gain == all[..at].sum(each => each.units)
@@ -107,6 +108,7 @@ fn bends(lightings: [Lighting], days: WindowDays, from: Int, end: Int) -> List<B
   claim any bend in result { bend.start == end }
 
   var all: List<Bend> = [Bend { start: from, units: 0 }]
+  all.reserve(4 * lightings.size + 1)
   for at, lighting in lightings {
     invariant all.size > 0 and all[0].start == from and every bend in all { bend.start < end }
     invariant every start in from..end {
