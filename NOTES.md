@@ -1,7 +1,7 @@
 # Notes
 
 ## Open questions about the spec
-None.
+None. The owner has settled those in REVIEWS.md.
 
 ## Rules that must always hold
 1. No booking takes my object over the allowance then in force, counting the corrected light, in any

@@ -200,23 +200,23 @@ A lone Budget takes `today` with each request. It remembers the latest, even fro
 failed, and rejects an earlier one with `Mistake.today_goes_back`. Its `at_risk(today)` and
 `ask(entry, today)` reject an earlier date too, but only read, so they don't remember a later one.
 
-A request takes time in proportion to its length, the window's length and the object's number of
-entries. A million bookings with ten-year windows took 17 seconds, and a century of one-day records
-for one object took 13. Finding the reservations at risk usually takes one more such search, across
-them all, and at worst about two for each. One object with 4,000 reservations and then 4,000 records
-took 0.7 seconds.
+A request makes one search, whose time goes by the object's number of entries. However far off the
+last day and however long the window, it's at most about that of sorting them. 5,000 displays until
+9999 took 0.01 seconds, and so did 2,000 records with the longest window. A million bookings with
+ten-year windows took 2 seconds, and a century of one-day records for one object took 23. Finding
+the reservations at risk usually takes one more such search, across them all, and at worst about two
+for each. One object with 4,000 reservations and then 4,000 records took 1.5 seconds.
 
-Asking takes one search for each object. The offers add a sort of its entries and a pass over the
-days on which its windows' light changes, however far off those are. A try of 20 objects that are on
-show until 9999 took under 3 ms, and the widest try of one object took 0.5 seconds and 280 MB. A
-try that itself runs until 9999 takes 25 ms for each object, as a booking does.
+Asking takes one search for each object, and the offers add a sort of its entries. 5,000 tries that
+ran for 7,000 years, each beside a display until 9999 and with the longest window, took 0.1 seconds.
 
 ## What's proved
 
 These hold for a Collection and for a lone Budget, in every call that returns. They take it that the
 object exists and that today hasn't gone backward, since any other request is a mistake. An entry is
 a display or a loan, and light always means lux-hours. A window's light is the exact sum over its
-own days, from past and promised entries alike, as last corrected.
+own days, from past and promised entries alike, as last corrected. They hold however far off a last
+day is and however long the window.
 
 Reserving:
 
@@ -300,7 +300,8 @@ compare it with a run from before the file was edited.
 ## What's only tested
 
 - Which mistake a senseless request is given.
-- How long an answer takes.
+- How long an answer takes. Each kind of request is run under a limit on its work, with dates from
+  the whole calendar and windows of any length.
 - The order of the reservations at risk, and that each is named only once.
 - That entries with the same first day keep their order when another is canceled.
 - All of the command: reading the file, passing each line to the library, asking what's at risk
@@ -310,6 +311,6 @@ A day-by-day model (src/model.tests) checks a Collection, a lone Budget and the 
 output and exit code, on generated histories. These have up to three objects, fractional amounts,
 changes, corrections, new allowances, tries, exhibitions, dates that go backward, and windows of up
 to ten days. The offers are also compared with a search of every candidate, near both ends of the
-calendar too. Longer windows and large files have examples.
+calendar too. Large files have examples.
 
 Overflow, indexes and types' ranges that the compiler can't rule out are checked at run time.
