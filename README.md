@@ -47,7 +47,7 @@ wait: [record the extra](#a-running-show-thats-brighter-than-booked).
 | `record OBJECT display LABEL DATE to DATE N lux N hours` | Records a display that ended before today, and flags it if a window is over the allowance. Write `loan` in place of `display` for a loan. |
 | `reserve OBJECT... display LABEL DATE to DATE N lux N hours` | Books a display or a `loan` that begins today or later, for all of the objects or for none. |
 | `try OBJECT... display LABEL DATE to DATE N lux N hours` | Says whether that would fit each object, and if not, what would. It books nothing. |
-| `cancel OBJECT LABEL` | Cancels a reservation from today on. Its days before today still count. |
+| `cancel OBJECT LABEL` | Cancels a reservation from today on. Its days before today still count. **After closing time, move `today` on first,** or that day's light is freed though it has fallen. |
 | `change OBJECT LABEL DATE to DATE N lux N hours` | Gives a reservation with days left these dates and lights, if they fit. Otherwise it stays as it was. |
 | `correct OBJECT LABEL DATE to DATE N lux N hours` | Replaces the dates and lights of a display or loan that ended before today, and flags it like a record. The new dates have to end before today too. |
 | `allowance OBJECT N lux-hours per N days` | Gives an object a new allowance and window length. Every later line judges all of its light by them, past light too. |
@@ -55,7 +55,10 @@ wait: [record the extra](#a-running-show-thats-brighter-than-booked).
 
 - Both dates are included, and the hours are for each day. Lux and hours may have two decimal
   places, and an allowance four. Write a number without commas, and with a point for decimals.
+- A point always begins the decimals. So `7.30 hours` is 7.3 hours, not seven and a half, and
+  `15.000 lux-hours` is fifteen, not fifteen thousand.
 - A name or a label is one word. No two of an object's displays and loans may share a label.
+- Names and labels are compared exactly, so `Quilt` and `quilt` get two budgets.
 - Blank lines, and lines that begin with `#`, are skipped.
 - Lines end with LF or CR LF. Any other kind of line break inside a line is an error, even in a
   comment.
