@@ -2,12 +2,16 @@
 //
 // `today` is always the first day whose lights haven't been on yet. A budget remembers the
 // latest that it was given, so a day that has been lit can never be canceled by backdating.
+//
+// This file has the requests. The terms that their claims use are defined in terms/budget.stet.
 import time { Date, DayNumber }
 import ./light { Allowance, Lighting, Period, light_from, light_in, light_on }
 import ./offers { Offers, offers_for }
 import ./overruns {
   Fit, Overrun, fit_of, fits, is_fit, is_worst_overrun, worst_overrun, worst_overruns,
 }
+
+part terms/budget, proofs/budget
 
 pub type Kind = display | loan
 
@@ -66,151 +70,6 @@ pub fn Budget.new(allowance: Allowance) -> Budget {
   Budget { allowance, entries: [], first_unlit: light.first_calendar_day }
 }
 
-// Every request begins here. The date is kept even if the request then fails, or someone who was
-// told that a display has ended could try again with an earlier one.
-fn Budget.advance_to(edit self, today: Date) {
-  if today.day_number() < @first_unlit { fail Mistake.today_goes_back }
-  @first_unlit = today.day_number()
-}
-
-// Whether nothing has changed since `before`, except that time may have passed.
-pub spec fn Budget.is_unchanged_from(self, before: Budget) -> Bool {
-  identical(self, Budget { ..before, first_unlit: @first_unlit })
-}
-
-// The code and the claims both count light through this, so an entry that it left out would be
-// missed by both. That's why it has a claim of its own.
-pub fn Budget.lightings(self) -> List<Lighting> {
-  claim result.size == @entries.size
-  claim every i, entry in @entries { result[i] == entry.lighting }
-
-  @entries.map(entry => entry.lighting)
-}
-
-fn Budget.find(self, label: Str) -> Int? { @entries.find_where(entry => entry.label == label) }
-
-pub spec fn Budget.has_label(self, label: Str) -> Bool {
-  any entry in @entries { entry.label == label }
-}
-
-// The light in the object's window that begins on day `start`.
-pub spec fn Budget.light_at(self, start: Int) -> Int {
-  light_in(@lightings(), start, @allowance.window_days)
-}
-
-// Whether every entry of `before` is still here, just as it was.
-pub spec fn Budget.keeps_entries(self, before: Budget) -> Bool {
-  before.entries.size <= @entries.size
-    and every i in 0..before.entries.size { @entries[i] == before.entries[i] }
-}
-
-// Whether each day before day `now` still has all the light that it had in `before`.
-pub spec fn Budget.remembers(self, before: Budget, now: Int) -> Bool {
-  every day: Int {
-    if day < now {
-      light_on(@lightings(), day) >= light_on(before.lightings(), day)
-    }
-  }
-}
-
-// Whether each show that had begun in `before` still has just the same days before day `now`, with
-// the same lux and the same hours.
-pub spec fn Budget.keeps_past_lights(self, before: Budget, now: Int) -> Bool {
-  every was in before.entries {
-    was.lighting.period.first >= now or any entry in @entries {
-      entry.label == was.label
-        and entry.lighting.period.first == was.lighting.period.first
-        and min(entry.lighting.period.last, now - 1) == min(was.lighting.period.last, now - 1)
-        and entry.lighting.lux == was.lighting.lux
-        and entry.lighting.hours == was.lighting.hours
-    }
-  }
-}
-
-// Whether each day from day `now` on that has gained light since `before` is only in windows that
-// are within the allowance.
-pub spec fn Budget.books_safely(self, before: Budget, now: Int) -> Bool {
-  every day: Int {
-    if day >= now and light_on(@lightings(), day) > light_on(before.lightings(), day) {
-      every start in day - @allowance.window_days + 1..day + 1 {
-        @light_at(start) <= @allowance.lux_hours.units
-      }
-    }
-  }
-}
-
-// Whether `answer` is the worst window that touches `period`, or none if they all fit.
-pub spec fn Budget.is_verdict(self, answer: Overrun?, period: Period) -> Bool {
-  match answer {
-    none => fits(@lightings(), period, @allowance)
-    some(overrun) => is_worst_overrun(overrun, @lightings(), period, @allowance)
-  }
-}
-
-// Returns the worst window that `lighting` would touch if it were added, or none if they'd all be
-// within the allowance. Use it to try shorter dates or dimmer lights.
-pub fn Budget.overrun_with(self, lighting: Lighting) -> Overrun? {
-  spec together = @lightings() + [lighting]
-  claim (result is none) == fits(together, lighting.period, @allowance)
-  claim if result is some(overrun) {
-    is_worst_overrun(overrun, together, lighting.period, @allowance)
-  }
-
-  worst_overrun(@lightings() + [lighting], lighting.period, @allowance)
-}
-
-// Records a past display or loan. The light has already fallen, so it's recorded even if it's over
-// the allowance, and the worst window is returned. That may hold reservations, which stay.
-pub fn Budget.record(edit self, entry: Entry, today: Date) -> Overrun? fails Mistake {
-  spec period = entry.lighting.period
-  spec now = today.day_number()
-  claim @first_unlit == max(old @first_unlit, now)
-  claim succeeds
-    == (now >= old @first_unlit and period.last < now and not (old self).has_label(entry.label))
-  claim if succeeds {
-    @entries == old @entries + [entry] and @allowance == old @allowance
-  }
-
-  claim if fails { @is_unchanged_from(old self) }
-  claim if succeeds { @is_verdict(result, period) }
-
-  @advance_to(today)
-
-  // Without this test, a future display could get in unchecked.
-  if entry.lighting.period.last >= @first_unlit { fail Mistake.not_over_yet }
-  if @find(entry.label) is not none { fail Mistake.label_taken }
-  overrun = @overrun_with(entry.lighting)
-  @entries.push(entry)
-  overrun
-}
-
-// Whether it makes sense to reserve `entry` on day `now`, whatever the light.
-pub spec fn Budget.can_request(self, entry: Entry, now: Int) -> Bool {
-  @first_unlit <= now <= entry.lighting.period.first and not @has_label(entry.label)
-}
-
-internal fn Budget.check_request(self, entry: Entry, today: Date) fails Mistake {
-  claim succeeds == @can_request(entry, today.day_number())
-
-  @check_opening(entry.lighting.period, today)
-  if @find(entry.label) is not none { fail Mistake.label_taken }
-}
-
-fn Budget.check_opening(self, period: Period, today: Date) fails Mistake {
-  if today.day_number() < @first_unlit { fail Mistake.today_goes_back }
-  if period.first < today.day_number() { fail Mistake.starts_in_past }
-}
-
-// Whether every window that `lighting` would touch has room for it.
-pub spec fn Budget.has_room_for(self, lighting: Lighting) -> Bool {
-  fits(@lightings() + [lighting], lighting.period, @allowance)
-}
-
-// Whether `overrun` is the worst window that `lighting` would touch, and is over the allowance.
-pub spec fn Budget.would_refuse(self, lighting: Lighting, overrun: Overrun) -> Bool {
-  is_worst_overrun(overrun, @lightings() + [lighting], lighting.period, @allowance)
-}
-
 // Books a future display or loan, unless a window that it touches would go over the allowance.
 pub fn Budget.reserve(edit self, entry: Entry, today: Date) fails Refusal | Mistake {
   spec period = entry.lighting.period
@@ -241,14 +100,11 @@ pub fn Budget.reserve(edit self, entry: Entry, today: Date) fails Refusal | Mist
   @entries.push(entry)
 }
 
-// Whether this is `before` with `entry` safely added.
-internal spec fn Budget.has_booked(self, before: Budget, entry: Entry, today: Date) -> Bool {
-  @entries == before.entries + [entry]
-    and @allowance == before.allowance
-    and @first_unlit == today.day_number()
-    and @remembers(before, @first_unlit)
-    and @keeps_past_lights(before, @first_unlit)
-    and @books_safely(before, @first_unlit)
+internal fn Budget.check_request(self, entry: Entry, today: Date) fails Mistake {
+  claim succeeds == @can_request(entry, today.day_number())
+
+  @check_opening(entry.lighting.period, today)
+  if @find(entry.label) is not none { fail Mistake.label_taken }
 }
 
 // Books what's already known to fit. An exhibition judges all of its objects first, and this can't
@@ -261,45 +117,63 @@ internal fn Budget.reserve_checked(edit self, entry: Entry, today: Date) {
   @entries.push(entry)
 }
 
-// Whether the entry with this label has any days left, from day `now` on.
-pub spec fn Budget.can_cancel(self, label: Str, now: Int) -> Bool {
-  any entry in @entries { entry.label == label and entry.lighting.period.last >= now }
+// Returns the worst window that `lighting` would touch if it were added, or none if they'd all be
+// within the allowance. Use it to try shorter dates or dimmer lights.
+pub fn Budget.overrun_with(self, lighting: Lighting) -> Overrun? {
+  spec together = @lightings() + [lighting]
+  claim (result is none) == fits(together, lighting.period, @allowance)
+  claim if result is some(overrun) {
+    is_worst_overrun(overrun, together, lighting.period, @allowance)
+  }
+
+  worst_overrun(@lightings() + [lighting], lighting.period, @allowance)
 }
 
-// Whether `freed` is the days from day `now` on of the entry that had this label in `before`, and
-// each day from then has lost just that entry's light. Its label stays only if it had begun.
-pub spec fn Budget.has_freed(self, before: Budget, label: Str, now: Int, freed: Period) -> Bool {
-  every entry in before.entries {
-    if entry.label == label {
-      freed.first == max(entry.lighting.period.first, now)
-        and freed.last == entry.lighting.period.last
-        and @has_label(label) == (entry.lighting.period.first < now)
-        and every day: Int {
-          if day >= now {
-            light_on(@lightings(), day)
-              == light_on(before.lightings(), day) - light_from(entry.lighting, day)
-          }
-        }
+// Says whether a display or loan would fit, and if not, what would. If a reservation with days left
+// has its label, it's judged as if that had just been canceled. Asking changes nothing, not even
+// the budget's date.
+pub fn Budget.ask(self, entry: Entry, today: Date) -> Advice fails Mistake {
+  claim succeeds == @can_ask(entry, today.day_number())
+  claim if succeeds { @is_judgment(result.judgment, entry, today) }
+  claim if succeeds {
+    rest = @after_canceling(entry.label, today)
+    match result.offers {
+      none => rest.has_room_for(entry.lighting)
+      some(offers) =>
+        not rest.has_room_for(entry.lighting) and offers.are_best([rest], entry.lighting)
     }
+  }
+
+  judgment = @judge(entry, today)
+  if judgment.fit is :spare(_) { return Advice { judgment, offers: none } }
+  Advice { judgment, offers: offers_for([@after_canceling(entry.label, today)], entry.lighting) }
+}
+
+internal fn Budget.judge(self, entry: Entry, today: Date) -> Judgment fails Mistake {
+  claim succeeds == @can_ask(entry, today.day_number())
+  claim if succeeds { @is_judgment(result, entry, today) }
+  claim if succeeds {
+    (result.fit is :spare(_)) == @after_canceling(entry.label, today).has_room_for(entry.lighting)
+  }
+
+  @check_opening(entry.lighting.period, today)
+  replaced = @find(entry.label)
+  if replaced is some(at) and @entries[at].lighting.period.last < today.day_number() {
+    fail Mistake.label_taken
+  }
+
+  together = @after_canceling(entry.label, today).lightings() + [entry.lighting]
+  Judgment {
+    fit: fit_of(together, entry.lighting.period, @allowance),
+    is_rescue: replaced is not none,
   }
 }
 
-// Whether each entry is one of `before`'s, except that the one with this label now ends on the day
-// before day `now`.
-pub spec fn Budget.has_only_shortened(self, before: Budget, label: Str, now: Int) -> Bool {
-  every entry in @entries {
-    if entry.label == label {
-      entry.lighting.period.last == now - 1 and any was in before.entries {
-        was.label == label
-          and was.kind == entry.kind
-          and was.lighting.period.first == entry.lighting.period.first
-          and was.lighting.lux == entry.lighting.lux
-          and was.lighting.hours == entry.lighting.hours
-      }
-    } else {
-      before.entries.has(entry)
-    }
-  }
+// Returns a copy in which this label's reservation has just been canceled, if there is one.
+internal fn Budget.after_canceling(self, label: Str, today: Date) -> Budget {
+  var rest = self
+  _ = rest.cancel(label, today) catch _ {}  // A cancel that fails changes no entry.
+  rest
 }
 
 // Cancels a reservation from today on, and returns the days that this frees. If it has begun, its
@@ -335,109 +209,6 @@ pub fn Budget.cancel(edit self, label: Str, today: Date) -> Period fails Mistake
 
   @entries[at].lighting.period = Period { first: period.first, last: @first_unlit - 1 }
   Period { first: @first_unlit, last: period.last }
-}
-
-// Whether the entry with this label ended before day `now`.
-pub spec fn Budget.can_correct(self, label: Str, now: Int) -> Bool {
-  any entry in @entries { entry.label == label and entry.lighting.period.last < now }
-}
-
-// Whether the entries are `before`'s, in their order, except for this label's new `lighting`.
-pub spec fn Budget.has_only_replaced(self, before: Budget, label: Str, lighting: Lighting) -> Bool {
-  @entries.size == before.entries.size and every i, was in before.entries {
-    @entries[i].label == was.label
-      and @entries[i].kind == was.kind
-      and @entries[i].lighting == if was.label == label { lighting } else { was.lighting }
-  }
-}
-
-// Whether each day from day `now` on has just the light that it had in `before`.
-pub spec fn Budget.keeps_future(self, before: Budget, now: Int) -> Bool {
-  every day: Int {
-    if day >= now {
-      light_on(@lightings(), day) == light_on(before.lightings(), day)
-    }
-  }
-}
-
-// Replaces the dates and lights of a display or loan that has ended. As with a record, the light
-// has already fallen, so it's never refused, and the worst window is returned if that's over.
-pub fn Budget.correct(edit self, label: Str, lighting: Lighting, today: Date) -> Overrun?
-    fails Mistake {
-  spec now = today.day_number()
-  claim @first_unlit == max(old @first_unlit, now)
-  claim succeeds
-    == (now >= old @first_unlit
-      and lighting.period.last < now
-      and (old self).can_correct(label, now))
-  claim if succeeds { @has_only_replaced(old self, label, lighting) }
-  claim if succeeds { @is_verdict(result, lighting.period) }
-  claim if fails { @is_unchanged_from(old self) }
-
-  // The harms: another display or loan is lost, or light is booked or canceled with no check.
-  claim every entry in old @entries { entry.label == label or @entries.has(entry) }
-  claim @keeps_future(old self, now)
-
-  @advance_to(today)
-  at = @find(label) else fail Mistake.unknown_label
-  if @entries[at].lighting.period.last >= @first_unlit { fail Mistake.has_days_left }
-  if lighting.period.last >= @first_unlit { fail Mistake.not_over_yet }
-  @entries[at].lighting = lighting
-  worst_overrun(@lightings(), lighting.period, @allowance)
-}
-
-// Whether it makes sense to change `booked` to `wanted` on day `now`, whatever the allowance. It
-// has days left, neither end is moved into the past, and if it has begun, only its last day moves.
-spec fn may_become(booked: Lighting, wanted: Lighting, now: Int) -> Bool {
-  booked.period.last >= now
-    and wanted.period.last >= now
-    and if booked.period.first < now {
-      wanted.period.first == booked.period.first
-        and wanted.lux == booked.lux
-        and wanted.hours == booked.hours
-    } else {
-      wanted.period.first >= now
-    }
-}
-
-pub spec fn Budget.can_change(self, label: Str, lighting: Lighting, now: Int) -> Bool {
-  @first_unlit <= now and any entry in @entries {
-    entry.label == label and may_become(entry.lighting, lighting, now)
-  }
-}
-
-// The object's lightings, with `lighting` in place of this label's.
-pub spec fn Budget.lightings_with(self, label: Str, lighting: Lighting) -> [Lighting] {
-  @entries.map(entry => if entry.label == label { lighting } else { entry.lighting })
-}
-
-// Whether every window that `lighting` touches, from day `now` on, would be within the allowance if
-// it took the place of this label's.
-pub spec fn Budget.change_fits(self, label: Str, lighting: Lighting, now: DayNumber) -> Bool {
-  now <= lighting.period.last
-    and fits(@lightings_with(label, lighting), lighting.period.rest_from(now), @allowance)
-}
-
-// Whether `overrun` is the worst of those windows, and is over the allowance.
-pub spec fn Budget.would_refuse_change(
-  self,
-  label: Str,
-  lighting: Lighting,
-  now: DayNumber,
-  overrun: Overrun,
-) -> Bool {
-  changed = @lightings_with(label, lighting)
-  now <= lighting.period.last
-    and is_worst_overrun(overrun, changed, lighting.period.rest_from(now), @allowance)
-}
-
-// Whether each day before day `now` has just the light that it had in `before`.
-pub spec fn Budget.keeps_past(self, before: Budget, now: Int) -> Bool {
-  every day: Int {
-    if day < now {
-      light_on(@lightings(), day) == light_on(before.lightings(), day)
-    }
-  }
 }
 
 // Gives a reservation with days left new dates and lights, unless a window that its new days touch,
@@ -482,6 +253,57 @@ fn check_change(booked: Lighting, wanted: Lighting, now: DayNumber) fails Mistak
   }
 }
 
+// Records a past display or loan. The light has already fallen, so it's recorded even if it's over
+// the allowance, and the worst window is returned. That may hold reservations, which stay.
+pub fn Budget.record(edit self, entry: Entry, today: Date) -> Overrun? fails Mistake {
+  spec period = entry.lighting.period
+  spec now = today.day_number()
+  claim @first_unlit == max(old @first_unlit, now)
+  claim succeeds
+    == (now >= old @first_unlit and period.last < now and not (old self).has_label(entry.label))
+  claim if succeeds {
+    @entries == old @entries + [entry] and @allowance == old @allowance
+  }
+
+  claim if fails { @is_unchanged_from(old self) }
+  claim if succeeds { @is_verdict(result, period) }
+
+  @advance_to(today)
+
+  // Without this test, a future display could get in unchecked.
+  if entry.lighting.period.last >= @first_unlit { fail Mistake.not_over_yet }
+  if @find(entry.label) is not none { fail Mistake.label_taken }
+  overrun = @overrun_with(entry.lighting)
+  @entries.push(entry)
+  overrun
+}
+
+// Replaces the dates and lights of a display or loan that has ended. As with a record, the light
+// has already fallen, so it's never refused, and the worst window is returned if that's over.
+pub fn Budget.correct(edit self, label: Str, lighting: Lighting, today: Date) -> Overrun?
+    fails Mistake {
+  spec now = today.day_number()
+  claim @first_unlit == max(old @first_unlit, now)
+  claim succeeds
+    == (now >= old @first_unlit
+      and lighting.period.last < now
+      and (old self).can_correct(label, now))
+  claim if succeeds { @has_only_replaced(old self, label, lighting) }
+  claim if succeeds { @is_verdict(result, lighting.period) }
+  claim if fails { @is_unchanged_from(old self) }
+
+  // The harms: another display or loan is lost, or light is booked or canceled with no check.
+  claim every entry in old @entries { entry.label == label or @entries.has(entry) }
+  claim @keeps_future(old self, now)
+
+  @advance_to(today)
+  at = @find(label) else fail Mistake.unknown_label
+  if @entries[at].lighting.period.last >= @first_unlit { fail Mistake.has_days_left }
+  if lighting.period.last >= @first_unlit { fail Mistake.not_over_yet }
+  @entries[at].lighting = lighting
+  worst_overrun(@lightings(), lighting.period, @allowance)
+}
+
 // Gives the object a new allowance, by which all of its light is judged from now on, past light
 // too. It's never refused, and every reservation stays.
 pub fn Budget.change_allowance(edit self, allowance: Allowance, today: Date) fails Mistake {
@@ -495,21 +317,6 @@ pub fn Budget.change_allowance(edit self, allowance: Allowance, today: Date) fai
 
   @advance_to(today)
   @allowance = allowance
-}
-
-// Whether `risks` is just the entries whose days from day `now` on touch a window that's over, each
-// with the worst such window.
-pub spec fn Budget.has_risks(self, risks: [Risk], now: DayNumber) -> Bool {
-  every risk in risks {
-    @entries.has(risk.entry)
-      and risk.entry.lighting.period.last >= now
-      and @is_verdict(risk.worst, risk.entry.lighting.period.rest_from(now))
-  }
-    and every entry in @entries {
-      entry.lighting.period.last < now
-        or @is_verdict(none, entry.lighting.period.rest_from(now))
-        or any risk in risks { risk.entry == entry }
-    }
 }
 
 // Returns the reservations at risk, by their first day, and then in the order that they were
@@ -553,94 +360,25 @@ pub fn Budget.at_risk(self, today: Date) -> List<Risk> fails Mistake {
   risks
 }
 
-// Returns a copy in which this label's reservation has just been canceled, if there is one.
-internal fn Budget.after_canceling(self, label: Str, today: Date) -> Budget {
-  var rest = self
-  _ = rest.cancel(label, today) catch _ {}  // A cancel that fails changes no entry.
-  rest
+// The code and the claims both count light through this, so an entry that it left out would be
+// missed by both. That's why it has a claim of its own.
+pub fn Budget.lightings(self) -> List<Lighting> {
+  claim result.size == @entries.size
+  claim every i, entry in @entries { result[i] == entry.lighting }
+
+  @entries.map(entry => entry.lighting)
 }
 
-// Whether it makes sense to ask about `entry` on day `now`, whatever the light.
-pub spec fn Budget.can_ask(self, entry: Entry, now: Int) -> Bool {
-  @first_unlit <= now <= entry.lighting.period.first
-    and (not @has_label(entry.label) or @can_cancel(entry.label, now))
+// A request that may change the budget begins here. The date is kept even if the request then
+// fails, or someone who was told that a display has ended could try again with an earlier one.
+fn Budget.advance_to(edit self, today: Date) {
+  if today.day_number() < @first_unlit { fail Mistake.today_goes_back }
+  @first_unlit = today.day_number()
 }
 
-// Whether `judgment` is how `entry` would fit, once any reservation with its label was canceled.
-pub spec fn Budget.is_judgment(self, judgment: Judgment, entry: Entry, today: Date) -> Bool {
-  together = @after_canceling(entry.label, today).lightings() + [entry.lighting]
-  judgment.is_rescue == @has_label(entry.label)
-    and is_fit(judgment.fit, together, entry.lighting.period, @allowance)
+fn Budget.check_opening(self, period: Period, today: Date) fails Mistake {
+  if today.day_number() < @first_unlit { fail Mistake.today_goes_back }
+  if period.first < today.day_number() { fail Mistake.starts_in_past }
 }
 
-internal fn Budget.judge(self, entry: Entry, today: Date) -> Judgment fails Mistake {
-  claim succeeds == @can_ask(entry, today.day_number())
-  claim if succeeds { @is_judgment(result, entry, today) }
-  claim if succeeds {
-    (result.fit is :spare(_)) == @after_canceling(entry.label, today).has_room_for(entry.lighting)
-  }
-
-  @check_opening(entry.lighting.period, today)
-  replaced = @find(entry.label)
-  if replaced is some(at) and @entries[at].lighting.period.last < today.day_number() {
-    fail Mistake.label_taken
-  }
-
-  together = @after_canceling(entry.label, today).lightings() + [entry.lighting]
-  Judgment {
-    fit: fit_of(together, entry.lighting.period, @allowance),
-    is_rescue: replaced is not none,
-  }
-}
-
-// Says whether a display or loan would fit, and if not, what would. If a reservation with days left
-// has its label, it's judged as if that had just been canceled. Asking changes nothing, not even
-// the budget's date.
-pub fn Budget.ask(self, entry: Entry, today: Date) -> Advice fails Mistake {
-  claim succeeds == @can_ask(entry, today.day_number())
-  claim if succeeds { @is_judgment(result.judgment, entry, today) }
-  claim if succeeds {
-    rest = @after_canceling(entry.label, today)
-    match result.offers {
-      none => rest.has_room_for(entry.lighting)
-      some(offers) =>
-        not rest.has_room_for(entry.lighting) and offers.are_best([rest], entry.lighting)
-    }
-  }
-
-  judgment = @judge(entry, today)
-  if judgment.fit is :spare(_) { return Advice { judgment, offers: none } }
-  Advice { judgment, offers: offers_for([@after_canceling(entry.label, today)], entry.lighting) }
-}
-
-// Until a reservation begins, changing it gives each day the light that canceling it and reserving
-// again would, which is what a try weighs.
-pub proof fn change_weighs_like_rebooking(
-  budget: Budget,
-  label: Str,
-  chosen: Lighting,
-  today: Date,
-) {
-  spec now = today.day_number()
-  spec rest = budget.after_canceling(label, today)
-
-  require budget.first_unlit <= today.day_number() <= chosen.period.first
-  require any entry in budget.entries {
-    entry.label == label and entry.lighting.period.first >= today.day_number()
-  }
-
-  claim budget.can_change(label, chosen, now)
-  claim budget.change_fits(label, chosen, now) == rest.has_room_for(chosen)
-
-  spec at = budget.entries.find_where(entry => entry.label == label) else 0
-  spec all = budget.lightings()
-  spec changed = budget.lightings_with(label, chosen)
-  spec rebooked = rest.lightings() + [chosen]
-  prove changed == all[..at] + [chosen] + all[at + 1..]
-  prove every day: Int {
-    light_on(changed, day)
-      == light_on(all, day) - light_from(all[at], day) + light_from(chosen, day)
-  }
-
-  prove every day: Int { light_on(changed, day) == light_on(rebooked, day) }
-}
+fn Budget.find(self, label: Str) -> Int? { @entries.find_where(entry => entry.label == label) }
