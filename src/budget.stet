@@ -11,7 +11,7 @@ import ./overruns {
   Fit, Overrun, fit_of, fits, is_fit, is_worst_overrun, worst_overrun, worst_overruns,
 }
 
-part terms/budget, proofs/budget
+part terms/budget, terms/former_names, proofs/budget
 
 pub type Kind = display | loan
 
@@ -58,8 +58,8 @@ pub type Budget {
   // These bind any method that's added later, too.
   claim every method { @first_unlit >= old @first_unlit }
   claim every method except [change_allowance] { @allowance == old @allowance }
-  claim every method except [correct] { @remembers(old self, @first_unlit) }
-  claim every method except [correct] { @keeps_past_lights(old self, @first_unlit) }
+  claim every method except [correct] { @loses_no_past_light(old self, @first_unlit) }
+  claim every method except [correct] { @keeps_past_lux_and_hours(old self, @first_unlit) }
   claim every method { @books_safely(old self, @first_unlit) }
   claim every method except [cancel, change, correct] { @keeps_entries(old self) }
 
@@ -228,7 +228,7 @@ pub fn Budget.change(edit self, label: Str, lighting: Lighting, today: Date)
 
   // The harms: the old booking is lost to a refusal, or light that has fallen is rewritten.
   claim if fails { @is_unchanged_from(old self) }
-  claim @keeps_past(old self, now)
+  claim @keeps_past_totals(old self, now)
 
   @advance_to(today)
   at = @find(label) else fail Mistake.unknown_label

@@ -49,14 +49,15 @@ pub type Collection { pub readonly today: Date, pub readonly budgets: Map<Text, 
   // Only a correction takes away light that has fallen.
   claim every method except [correct] {
     every name, before in old @budgets {
-      @budgets.get(name) is some(after) and after.remembers(before, @today.day_number())
+      @budgets.get(name) is some(after) and after.loses_no_past_light(before, @today.day_number())
     }
   }
 
   // Only a correction changes a past day's lux or hours.
   claim every method except [correct] {
     every name, before in old @budgets {
-      @budgets.get(name) is some(after) and after.keeps_past_lights(before, @today.day_number())
+      @budgets.get(name) is some(after)
+        and after.keeps_past_lux_and_hours(before, @today.day_number())
     }
   }
 
@@ -325,7 +326,9 @@ pub fn Collection.change(edit self, object: Str, label: Str, lighting: Lighting)
   // light that has fallen is rewritten.
   claim if fails { @is_unchanged_from(old self, object) }
   claim @keeps_others(old self, object)
-  claim if succeeds { @budgets[object].keeps_past((old @budgets)[object], now) }
+  claim if succeeds {
+    @budgets[object].keeps_past_totals((old @budgets)[object], now)
+  }
 
   edit budget = @budgets.get(object) else fail CollectionMistake.unknown_object
   budget.change(label, lighting, @today)

@@ -84,3 +84,18 @@ test "another project can change a reservation to what it's offered" {
   expect lone.entries == [Entry { ..longer, lighting: offer }]
   expect museum.budget("quilt").entries == lone.entries
 }
+
+fn call_off(edit budget: Budget, label: Str) {
+  claim budget.remembers(old budget, today.day_number())
+  claim budget.keeps_past(old budget, today.day_number())
+  claim budget.keeps_past_lights(old budget, budget.first_unlit)
+
+  _ = budget.cancel(label, today)
+}
+
+test "another project's claims still compile with the former names for past light" {
+  var budget = Budget.new(yearly)
+  budget.reserve(loan_until(Date { year: 2027, month: 3, day: 31 }), today)
+  call_off(edit budget, "lyon")
+  expect budget.entries.is_empty()
+}

@@ -15,8 +15,9 @@ pub spec fn Budget.light_at(self, start: Int) -> Int {
 
 // What a request promises about past days.
 
-// Whether each day before day `now` still has all the light that it had in `before`.
-pub spec fn Budget.remembers(self, before: Budget, now: Int) -> Bool {
+// Whether each day before day `now` has at least the lux-hours that it had in `before`. A record
+// may have added to them.
+pub spec fn Budget.loses_no_past_light(self, before: Budget, now: Int) -> Bool {
   every day: Int {
     if day < now {
       light_on(@lightings(), day) >= light_on(before.lightings(), day)
@@ -24,8 +25,9 @@ pub spec fn Budget.remembers(self, before: Budget, now: Int) -> Bool {
   }
 }
 
-// Whether each day before day `now` has just the light that it had in `before`.
-pub spec fn Budget.keeps_past(self, before: Budget, now: Int) -> Bool {
+// Whether each day before day `now` has just the lux-hours that it had in `before`, from all of its
+// shows together.
+pub spec fn Budget.keeps_past_totals(self, before: Budget, now: Int) -> Bool {
   every day: Int {
     if day < now {
       light_on(@lightings(), day) == light_on(before.lightings(), day)
@@ -34,8 +36,8 @@ pub spec fn Budget.keeps_past(self, before: Budget, now: Int) -> Bool {
 }
 
 // Whether each show that had begun in `before` still has just the same days before day `now`, with
-// the same lux and the same hours.
-pub spec fn Budget.keeps_past_lights(self, before: Budget, now: Int) -> Bool {
+// the same lux and the same hours. A total can't tell 50 lux for 8 hours from 40 lux for 10.
+pub spec fn Budget.keeps_past_lux_and_hours(self, before: Budget, now: Int) -> Bool {
   every was in before.entries {
     was.lighting.period.first >= now or any entry in @entries {
       entry.label == was.label
@@ -112,8 +114,8 @@ internal spec fn Budget.has_booked(self, before: Budget, entry: Entry, today: Da
   @entries == before.entries + [entry]
     and @allowance == before.allowance
     and @first_unlit == today.day_number()
-    and @remembers(before, @first_unlit)
-    and @keeps_past_lights(before, @first_unlit)
+    and @loses_no_past_light(before, @first_unlit)
+    and @keeps_past_lux_and_hours(before, @first_unlit)
     and @books_safely(before, @first_unlit)
 }
 
