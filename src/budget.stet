@@ -72,22 +72,17 @@ pub fn Budget.new(allowance: Allowance) -> Budget {
 
 // Books a future display or loan, unless a window that it touches would go over the allowance.
 pub fn Budget.reserve(edit self, entry: Entry, today: Date) fails Refusal | Mistake {
-  spec period = entry.lighting.period
-  spec together = (old self).lightings() + [entry.lighting]
   spec now = today.day_number()
-  spec is_sensible =
-    old @first_unlit <= now <= period.first and not (old self).has_label(entry.label)
+  spec is_sensible = (old self).can_request(entry, now)
   claim @first_unlit == max(old @first_unlit, now)
-  claim succeeds == (is_sensible and fits(together, period, old @allowance))
+  claim succeeds == (is_sensible and (old self).has_room_for(entry.lighting))
   claim if succeeds {
     @entries == old @entries + [entry] and @allowance == old @allowance
   }
 
   claim if fails { @is_unchanged_from(old self) }
   claim (fails Mistake(_)) == not is_sensible
-  claim if fails Refusal(refusal) {
-    is_worst_overrun(refusal.worst, together, period, @allowance)
-  }
+  claim if fails Refusal(refusal) { (old self).would_refuse(entry.lighting, refusal.worst) }
 
   // The harm: whichever window you look at, it's within the allowance or has gained no light.
   claim every start: Int {
@@ -120,11 +115,8 @@ internal fn Budget.reserve_checked(edit self, entry: Entry, today: Date) {
 // Returns the worst window that `lighting` would touch if it were added, or none if they'd all be
 // within the allowance. Use it to try shorter dates or dimmer lights.
 pub fn Budget.overrun_with(self, lighting: Lighting) -> Overrun? {
-  spec together = @lightings() + [lighting]
-  claim (result is none) == fits(together, lighting.period, @allowance)
-  claim if result is some(overrun) {
-    is_worst_overrun(overrun, together, lighting.period, @allowance)
-  }
+  claim (result is none) == @has_room_for(lighting)
+  claim if result is some(overrun) { @would_refuse(lighting, overrun) }
 
   worst_overrun(@lightings() + [lighting], lighting.period, @allowance)
 }
@@ -189,13 +181,8 @@ pub fn Budget.cancel(edit self, label: Str, today: Date) -> Period fails Mistake
   claim if succeeds { @has_only_shortened(old self, label, now) }
 
   // The harms: light that has fallen is forgotten, or another booking is lost.
-  claim every day: Int {
-    if day < @first_unlit {
-      light_on(@lightings(), day) == light_on((old self).lightings(), day)
-    }
-  }
-
-  claim every entry in old @entries { entry.label == label or @entries.has(entry) }
+  claim @keeps_past_totals(old self, @first_unlit)
+  claim @keeps_other_entries(old self, label)
 
   @advance_to(today)
   at = @find(label) else fail Mistake.unknown_label
@@ -293,7 +280,7 @@ pub fn Budget.correct(edit self, label: Str, lighting: Lighting, today: Date) ->
   claim if fails { @is_unchanged_from(old self) }
 
   // The harms: another display or loan is lost, or light is booked or canceled with no check.
-  claim every entry in old @entries { entry.label == label or @entries.has(entry) }
+  claim @keeps_other_entries(old self, label)
   claim @keeps_future(old self, now)
 
   @advance_to(today)

@@ -138,14 +138,9 @@ pub fn Collection.record(edit self, object: Str, entry: Entry) -> Overrun?
 // Books a future display or loan, or fails with a Refusal if it would go over the allowance.
 pub fn Collection.reserve(edit self, object: Str, entry: Entry)
     fails Refusal | Mistake | CollectionMistake {
-  spec period = entry.lighting.period
-  spec is_sensible = (old @budgets).get(object) is some(known)
-    and period.first >= (old @today).day_number()
-    and not known.has_label(entry.label)
-  claim succeeds
-    == (is_sensible
-      and (old @budgets).get(object) is some(before)
-      and fits(before.lightings() + [entry.lighting], period, before.allowance))
+  spec now = (old @today).day_number()
+  spec is_sensible = (old @budgets).get(object) is some(known) and known.can_request(entry, now)
+  claim succeeds == (is_sensible and (old @budgets)[object].has_room_for(entry.lighting))
 
   // A booking that makes sense is accepted or refused, and never put off as a mistake.
   claim (succeeds or fails Refusal(_)) == is_sensible
@@ -155,8 +150,7 @@ pub fn Collection.reserve(edit self, object: Str, entry: Entry)
 
   claim if fails { @is_unchanged_from(old self, object) }
   claim if fails Refusal(refusal) {
-    before = @budgets[object]
-    is_worst_overrun(refusal.worst, before.lightings() + [entry.lighting], period, before.allowance)
+    (old @budgets)[object].would_refuse(entry.lighting, refusal.worst)
   }
 
   claim @keeps_others(old self, object)
@@ -201,9 +195,9 @@ fn Collection.check_group(self, objects: [Text]) fails CollectionMistake {
 pub fn Collection.reserve_together(edit self, objects: [Text], entry: Entry)
     fails ExhibitionRefusal | Mistake | CollectionMistake {
   spec before = old @budgets
+  spec now = (old @today).day_number()
   spec is_sensible = (old self).is_group(objects)
-    and entry.lighting.period.first >= (old @today).day_number()
-    and every object in objects { not before[object].has_label(entry.label) }
+    and every object in objects { before[object].can_request(entry, now) }
   claim succeeds
     == (is_sensible and every object in objects { before[object].has_room_for(entry.lighting) })
   claim (succeeds or fails ExhibitionRefusal(_)) == is_sensible
@@ -264,17 +258,11 @@ pub fn Collection.cancel(edit self, object: Str, label: Str) -> Period
 
   // The harms: another booking is lost, or light that has fallen is forgotten.
   claim if succeeds {
-    every entry in (old @budgets)[object].entries {
-      entry.label == label or @budgets[object].entries.has(entry)
-    }
+    @budgets[object].keeps_other_entries((old @budgets)[object], label)
   }
 
   claim if succeeds {
-    every day: Int {
-      day >= now
-        or light_on(@budgets[object].lightings(), day)
-          == light_on((old @budgets)[object].lightings(), day)
-    }
+    @budgets[object].keeps_past_totals((old @budgets)[object], now)
   }
 
   edit budget = @budgets.get(object) else fail CollectionMistake.unknown_object

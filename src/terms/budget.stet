@@ -78,6 +78,11 @@ pub spec fn Budget.keeps_entries(self, before: Budget) -> Bool {
     and every i in 0..before.entries.size { @entries[i] == before.entries[i] }
 }
 
+// Whether every entry of `before` is still here, except perhaps the one with this label.
+internal spec fn Budget.keeps_other_entries(self, before: Budget, label: Str) -> Bool {
+  every entry in before.entries { entry.label == label or @entries.has(entry) }
+}
+
 // Whether the entries are `before`'s, in their order, except for this label's new `lighting`.
 pub spec fn Budget.has_only_replaced(self, before: Budget, label: Str, lighting: Lighting) -> Bool {
   @entries.size == before.entries.size and every i, was in before.entries {
