@@ -94,7 +94,7 @@ spec fn Collection.keeps_others(self, before: Collection, object: Str) -> Bool {
 spec fn Collection.is_unchanged_from(self, before: Collection, object: Str) -> Bool {
   @today == before.today and @keeps_others(before, object) and match before.budgets.get(object) {
     none => not @budgets.has(object)
-    some(was) => @budgets.get(object) is some(now) and now.is_unchanged_from(was)
+    some(was) => @budgets.get(object) is some(after) and after.is_unchanged_from(was)
   }
 }
 

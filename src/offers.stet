@@ -11,18 +11,19 @@ pub type Remedy = shorter | dimmer | fewer_hours | later
 
 // Whether `other` is `asked` with just this one thing changed.
 pub spec fn Remedy.changes(self, asked: Lighting, other: Lighting) -> Bool {
-  was = asked.period
-  now = other.period
+  wanted = asked.period
+  offered = other.period
   match self {
-    :shorter => now.first == was.first
-      and now.last < was.last
+    :shorter => offered.first == wanted.first
+      and offered.last < wanted.last
       and other.lux == asked.lux
       and other.hours == asked.hours
-    :dimmer => now == was and 0 < other.lux.units < asked.lux.units and other.hours == asked.hours
+    :dimmer =>
+      offered == wanted and 0 < other.lux.units < asked.lux.units and other.hours == asked.hours
     :fewer_hours =>
-      now == was and other.lux == asked.lux and 0 < other.hours.units < asked.hours.units
-    :later => now.first > was.first
-      and now.last - now.first == was.last - was.first
+      offered == wanted and other.lux == asked.lux and 0 < other.hours.units < asked.hours.units
+    :later => offered.first > wanted.first
+      and offered.last - offered.first == wanted.last - wanted.first
       and other.lux == asked.lux
       and other.hours == asked.hours
   }

@@ -33,11 +33,13 @@ pub spec fn all_allow(rooms: [Room], lighting: Lighting) -> Bool {
 // Whether `other` could be an offer for `asked`. It has the same dates, or else the same lights and
 // either closes sooner or opens later.
 pub spec fn is_variation(other: Lighting, asked: Lighting) -> Bool {
-  was = asked.period
-  now = other.period
-  is_shorter = now.first == was.first and now.last < was.last
-  is_later = now.first > was.first and now.last - now.first == was.last - was.first
-  now == was or (other.lux == asked.lux and other.hours == asked.hours and (is_shorter or is_later))
+  wanted = asked.period
+  offered = other.period
+  is_shorter = offered.first == wanted.first and offered.last < wanted.last
+  is_later =
+    offered.first > wanted.first and offered.last - offered.first == wanted.last - wanted.first
+  offered == wanted
+    or (other.lux == asked.lux and other.hours == asked.hours and (is_shorter or is_later))
 }
 
 // Returns rooms that decide whether each variation of `asked` fits. There are few of them, however
