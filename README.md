@@ -310,7 +310,7 @@ compare it with a run from before the file was edited.
 - All of the command: reading the file, passing each line to the library, asking what's at risk
   after the right lines, wording the answers, printing amounts, and the exit codes.
 
-A day-by-day model (src/model.tests) checks a Collection, a lone Budget and the command's whole
+A day-by-day model (src/model/) checks a Collection, a lone Budget and the command's whole
 output and exit code, on generated histories. These have up to three objects, fractional amounts,
 changes, corrections, new allowances, tries, exhibitions, dates that go backward, and windows of up
 to ten days. The offers are also compared with a search of every candidate, near both ends of the

@@ -1,7 +1,7 @@
 // Writes generated histories as files, runs the real main on them, and compares all that it prints
 // and its exit code with the model's.
 import server/scenarios { CommandResult, run_command }
-import ./main
+import ../main
 import ./model { Booking, Finding, Group, Model, Object, Outcome, Rule, Step, World, days_after }
 
 // Writes a count of hundredths or ten-thousandths, with no trailing zeros.

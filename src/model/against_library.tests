@@ -1,16 +1,16 @@
 // Compares the library with the model, on generated histories.
 import time { Date }
-import ./budget { Budget, Entry, Judgment, Mistake, Refusal, Risk }
-import ./collection { Collection, CollectionMistake, ExhibitionRefusal }
-import ./light {
+import ../budget { Budget, Entry, Judgment, Mistake, Refusal, Risk }
+import ../collection { Collection, CollectionMistake, ExhibitionRefusal }
+import ../light {
   Allowance, AnyHours, AnyLux, AnyLuxHours, DailyHours, Lighting, Lux, LuxHours, Period,
 }
 import ./model {
   Action, Booking, Change, Finding, Label, LitDay, Model, Object, Outcome, Request, Rule, Step,
   Wait, World, days_after,
 }
-import ./offers { Offers }
-import ./overruns { Overrun }
+import ../offers { Offers }
+import ../overruns { Overrun }
 
 fn allowance_for(rule: Rule) -> Allowance {
   Allowance {
