@@ -1,16 +1,12 @@
 // Runs the real main on files that put the past right, by lines that are added at the end.
 import time { Date }
-import server/scenarios { CommandResult, run_command }
+import server/scenarios { CommandResult }
 import ./budget { Budget, Entry }
 import ./light { Allowance, Lighting, Lux, Period }
-import ./main
+import ./examples/runs { expect_run }
 import ./samples { Few, Show }
 
 const still_running = "that display or loan hasn't ended, so it can't be corrected. If it has had more light than was booked, record the extra under a new label"
-
-fn expect_run(input: Str, expected: CommandResult) {
-  scenarios.run(main.main, autostart: false, () => { expect run_command("", input) == expected })
-}
 
 test "a record is lengthened, and a loan that has taken place still counts" with scenarios {
   input = """

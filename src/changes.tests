@@ -1,10 +1,6 @@
 // Runs the real main on files that change a reservation.
-import server/scenarios { CommandResult, run_command }
-import ./main
-
-fn expect_run(input: Str, expected: CommandResult) {
-  scenarios.run(main.main, autostart: false, () => { expect run_command("", input) == expected })
-}
+import server/scenarios { CommandResult }
+import ./examples/runs { expect_run, run_file }
 
 test "a loan slips, and keeps its label" with scenarios {
   input = """
@@ -189,9 +185,7 @@ test "README's loan at risk is saved by any of a try's offers" with scenarios {
     try quilt loan lyon 2027-11-01 to 2027-11-30 50 lux 8 hours
     change quilt lyon {offer}
     """
-  scenarios.run(main.main, autostart: false, () => {
-    stdout = run_command("", input).stdout
-    expect stdout.contains(": {offer}\n")
-    expect stdout.ends_with("line 7: changed quilt loan lyon\n")
-  })
+  stdout = run_file(input).stdout
+  expect stdout.contains(": {offer}\n")
+  expect stdout.ends_with("line 7: changed quilt loan lyon\n")
 }

@@ -1,10 +1,6 @@
 // Runs the real main on files that ask what would fit, and book several objects together.
-import server/scenarios { CommandResult, run_command }
-import ./main
-
-fn expect_run(input: Str, expected: CommandResult) {
-  scenarios.run(main.main, autostart: false, () => { expect run_command("", input) == expected })
-}
+import server/scenarios { CommandResult }
+import ./examples/runs { expect_run }
 
 test "an exhibition is booked whole or not at all, and canceled an object at a time"
     with scenarios {

@@ -1,10 +1,10 @@
 // Far last days and long windows give exact answers, and take no longer than near and short ones.
 import tasks
 import time { Date }
-import server/scenarios { CommandResult, run_command }
+import server/scenarios { CommandResult }
 import ./budget { Budget, Entry, Refusal }
 import ./light { Allowance, Lighting, Lux, LuxHours, Period, WindowDays }
-import ./main
+import ./examples/runs { expect_run }
 
 test "a display with no end date, and an allowance for life" with scenarios {
   input = """
@@ -25,9 +25,7 @@ test "a display with no end date, and an allowance for life" with scenarios {
     line 8: reserved lace loan far
 
     """
-  scenarios.run(main.main, autostart: false, () => {
-    expect run_command("", input) == CommandResult { exit_code: 1, stdout }
-  })
+  expect_run(input, CommandResult { exit_code: 1, stdout })
 }
 
 // A show may be anywhere on the calendar, and of any length, so long as it can end.

@@ -1,7 +1,7 @@
 // Writes generated histories as files, runs the real main on them, and compares all that it prints
 // and its exit code with the model's.
-import server/scenarios { CommandResult, run_command }
-import ../main
+import server/scenarios { CommandResult }
+import ../examples/runs { expect_run }
 import ./model { Booking, Finding, Group, Model, Object, Outcome, Rule, Step, World, days_after }
 
 // Writes a count of hundredths or ten-thousandths, with no trailing zeros.
@@ -179,7 +179,7 @@ fn Script.list_objects(edit self) {
   }
 }
 
-fn Script.run(self) -> CommandResult { run_command("", input: @lines.join("\n")) }
+fn Script.file(self) -> Text { @lines.join("\n") }
 
 test "the command's answers and exit code agree with the model" (world: World, steps: List<Step>)
     with scenarios {
@@ -188,7 +188,7 @@ test "the command's answers and exit code agree with the model" (world: World, s
   for step in steps { _ = script.add(step) }
   script.list_objects()
 
-  scenarios.run(main.main, autostart: false, () => { expect script.run() == script.expected })
+  expect_run(script.file(), script.expected)
 }
 
 test "after any line, a list names just the reservations that are at risk" (
@@ -200,7 +200,7 @@ test "after any line, a list names just the reservations that are at risk" (
     if script.add(step) is none { script.list_objects() }
   }
 
-  scenarios.run(main.main, autostart: false, () => { expect script.run() == script.expected })
+  expect_run(script.file(), script.expected)
 }
 
 test "the first mistake is all that the command prints" (
@@ -218,9 +218,7 @@ test "the first mistake is all that the command prints" (
     if stopped is none { stopped = CommandResult { exit_code: 2, stderr } }
   }
 
-  scenarios.run(main.main, autostart: false, () => {
-    expect script.run() == (stopped else script.expected)
-  })
+  expect_run(script.file(), stopped else script.expected)
 }
 
 // Besides LF, these are all the characters at which Unicode says that a new line begins.
@@ -250,9 +248,7 @@ test "no kind of line break joins a request to the line before it" (
 
   complaint = "the line has a line break inside it, so save the file with LF or CR LF line endings"
   stderr = "lightbudget: line {at + 1}: {complaint}\n"
-  scenarios.run(main.main, autostart: false, () => {
-    expect script.run() == CommandResult { exit_code: 2, stderr }
-  })
+  expect_run(script.file(), CommandResult { exit_code: 2, stderr })
 }
 
 test "a spare CR or a page break at either end of a line does no harm" (
@@ -265,5 +261,5 @@ test "a spare CR or a page break at either end of a line does no harm" (
   spare = if is_page_break { OddBreak.form_feed } else { OddBreak.carriage_return }
   for edit line in script.lines { line = "{spare.mark}{line}{spare.mark}\r" }
 
-  scenarios.run(main.main, autostart: false, () => { expect script.run() == script.expected })
+  expect_run(script.file(), script.expected)
 }
