@@ -1,6 +1,6 @@
-// Runs the real main on files that change a reservation.
+// Files that change a reservation.
 import server/scenarios { CommandResult }
-import ./examples/runs { expect_run, run_file }
+import ./runs { expect_run, run_file }
 
 test "a loan slips, and keeps its label" with scenarios {
   input = """

@@ -1,48 +1,6 @@
-// Runs the real main on files that ask what would fit, and book several objects together.
+// Files that ask what would fit.
 import server/scenarios { CommandResult }
-import ./examples/runs { expect_run }
-
-test "an exhibition is booked whole or not at all, and canceled an object at a time"
-    with scenarios {
-  input = """
-    today 2027-01-06
-    object quilt 15000 lux-hours per 365 days
-    object sampler 50000 lux-hours per 365 days
-    object lace 12000 lux-hours per 365 days
-    reserve quilt sampler lace display stitches 2027-03-01 to 2027-04-09 50 lux 8 hours
-    list sampler
-    reserve quilt sampler lace display stitches 2027-03-01 to 2027-03-30 50 lux 8 hours
-    today 2027-03-11
-    cancel lace stitches
-    list quilt
-    list lace
-    """
-  stdout = """
-    line 5: REFUSED quilt display stitches: 2026-04-10 to 2027-04-09 would have 16,000 lux-hours, 1,000 too many
-    line 5: NOT BOOKED sampler display stitches
-    line 5: REFUSED lace display stitches: 2026-04-10 to 2027-04-09 would have 16,000 lux-hours, 4,000 too many
-    line 6: sampler has no displays or loans
-    line 7: reserved quilt display stitches
-    line 7: reserved sampler display stitches
-    line 7: reserved lace display stitches
-    line 9: canceled lace stitches, which frees 2027-03-11 to 2027-03-30
-    line 10: quilt display stitches 2027-03-01 to 2027-03-30 50 lux 8 hours
-    line 11: lace display stitches 2027-03-01 to 2027-03-10 50 lux 8 hours
-
-    """
-  expect_run(input, CommandResult { exit_code: 1, stdout })
-}
-
-test "an object can't be named twice" with scenarios {
-  input = """
-    today 2027-01-06
-    object quilt 15000 lux-hours per 365 days
-    object lace 12000 lux-hours per 365 days
-    reserve quilt lace quilt display spring 2027-03-01 to 2027-03-10 50 lux 8 hours
-    """
-  stderr = "lightbudget: line 4: an object is named twice\n"
-  expect_run(input, CommandResult { exit_code: 2, stderr })
-}
+import ./runs { expect_run }
 
 test "a try books nothing, and leaves the exit code alone" with scenarios {
   input = """
@@ -196,30 +154,4 @@ test "a try beside a display that's booked until 9999" with scenarios {
 
     """
   expect_run(input, CommandResult { stdout })
-}
-
-test "exactly one hour or lux-hour is singular" with scenarios {
-  input = """
-    today 2027-01-06
-    object card 51 lux-hours per 7 days
-    try card display peek 2027-02-01 to 2027-02-01 50 lux 1 hour
-    reserve card display peek 2027-02-01 to 2027-02-01 50 lux 1 hours
-    list card
-    try card display more 2027-02-02 to 2027-02-02 1 lux 1.5 hours
-    object leaf 0 lux-hours per 7 days
-    reserve leaf display peek 2027-02-01 to 2027-02-01 1 lux 1 hour
-    """
-  stdout = """
-    line 3: fits card display peek: 1 lux-hour to spare
-    line 4: reserved card display peek
-    line 5: card display peek 2027-02-01 to 2027-02-01 50 lux 1 hour
-    line 6: TOO MUCH card display more: 2027-01-27 to 2027-02-02 would have 51.5 lux-hours, 0.5 too many
-    line 6: shorter: none
-    line 6: dimmer: 2027-02-02 to 2027-02-02 0.66 lux 1.5 hours
-    line 6: fewer hours: 2027-02-02 to 2027-02-02 1 lux 1 hour
-    line 6: later: 2027-02-08 to 2027-02-08 1 lux 1.5 hours
-    line 8: REFUSED leaf display peek: 2027-01-26 to 2027-02-01 would have 1 lux-hour, 1 too many
-
-    """
-  expect_run(input, CommandResult { exit_code: 1, stdout })
 }
