@@ -1,5 +1,5 @@
-import ./light { LuxHours, WindowDays }
-import ./samples { date, lit }
+import ./light { Lux, LuxHours, WindowDays }
+import ./samples { Few, Show, date, lit }
 
 const new_year = Date { year: 2027, month: 1, day: 1 }
 
@@ -184,6 +184,36 @@ test "a correction can't be backdated, or name a display that isn't there" {
   expect budget.correct("autumn", dark, date("2026-12-31")) fails Mistake.today_goes_back
   expect budget.correct("Autumn", dark, new_year) fails :unknown_label
   expect budget.entries == [autumn]
+}
+
+test "on any day of any show, the advice is given, and following it counts all the light" (
+  show: Show,
+  days_shown: Few,
+  extra_lux: Few,
+) {
+  booked = show.lighting(:middle)
+  first = booked.period.first
+  running = Lighting { ..booked, period: Period { first, last: booked.period.last + 1 } }
+  shown = Period { first, last: min(first + days_shown, booked.period.last) }
+  today = Date.from_day_number(shown.last + 1)
+  var budget = Budget.new(Allowance { lux_hours: 1_000_000, window_days: 365 })
+  budget.reserve(
+    Entry { label: "lyon", kind: :loan, lighting: running },
+    Date.from_day_number(first),
+  )
+
+  truth = Lighting { ..booked, period: shown, lux: Lux(booked.lux + Lux(extra_lux)) }
+  var advice = ""
+  _ = budget.correct("lyon", truth, today) catch mistake { advice = mistake.message }
+  expect advice.contains("record the extra")
+
+  // With no allowance, the excess is all the light that has fallen or is still promised.
+  budget.change_allowance(Allowance { lux_hours: 0, window_days: 365 }, today)
+  extra = Entry { label: "extra", kind: :loan, lighting: Lighting { ..truth, lux: Lux(extra_lux) } }
+  counted = budget.record(extra, today)?.excess.units else 0
+  expect counted
+    == truth.daily_units() * i128(shown.last - first + 1)
+      + booked.daily_units() * i128(running.period.last - shown.last)
 }
 
 fn Budget.warnings(self, today: Str) -> List<Text> {

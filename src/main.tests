@@ -1,4 +1,5 @@
-// These tests run the real main on a simulated machine.
+// How the command deals with files, bad lines, its output and its exit code, on a simulated
+// machine. The answers to each kind of line are tested in examples/ and model/.
 import tasks
 import server/scenarios { CommandResult, run_command, start_command, write_file }
 
@@ -51,36 +52,6 @@ test "a file with nothing over the allowance exits with 0" with scenarios {
       == CommandResult { stdout: "line 3: quilt has no displays or loans\n" }
     expect run_lines(["reserve quilt loan a 2027-01-06 to 2027-01-15 150 lux 10 hours"])
       == CommandResult { stdout: "line 3: reserved quilt loan a\n" }
-  })
-}
-
-test "a record that's over the allowance is flagged" with scenarios {
-  window = "2026-01-01 to 2026-12-31 has 16,000.5 lux-hours, 1,000.5 too many"
-  stdout = "line 3: recorded quilt loan a, OVER THE ALLOWANCE: {window}\n"
-  with_tool(() => {
-    expect run_lines(["record quilt loan a 2026-12-31 to 2026-12-31 1600.05 lux 10 hours"])
-      == CommandResult { exit_code: 1, stdout }
-  })
-}
-
-test "light that a record missed is added at the end, and a past loan still counts" with scenarios {
-  lines = [
-    "record quilt display autumn 2026-10-01 to 2026-10-05 50 lux 8 hours",
-    "reserve quilt loan lyon 2027-02-01 to 2027-03-02 50 lux 8 hours",
-    "today 2027-04-01",
-    "record quilt display autumn-extra 2026-10-06 to 2026-10-10 50 lux 8 hours",
-    "reserve quilt display summer 2027-06-01 to 2027-06-25 50 lux 8 hours",
-  ]
-
-  stdout = """
-    line 3: recorded quilt display autumn
-    line 4: reserved quilt loan lyon
-    line 6: recorded quilt display autumn-extra, OVER THE ALLOWANCE: 2026-03-03 to 2027-03-02 has 16,000 lux-hours, 1,000 too many
-    line 7: REFUSED quilt display summer: 2026-06-26 to 2027-06-25 would have 26,000 lux-hours, 11,000 too many
-
-    """
-  with_tool(() => {
-    expect run_lines(lines) == CommandResult { exit_code: 1, stdout }
   })
 }
 
