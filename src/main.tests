@@ -75,6 +75,22 @@ test "an allowance that's written as it's printed is told about its comma" with 
   })
 }
 
+test "a file with CR LF line endings may have comments and blank lines" with scenarios {
+  lines = """
+    # Textiles
+
+    today 2027-01-06
+    object quilt 400 lux-hours per 1 day
+    reserve quilt display hall 2027-01-06 to 2027-01-31 50 lux 8 hours
+
+    """
+  with_tool(() => {
+    write_file("season.txt", lines.replace("\n", "\r\n"))
+    expect run_command("season.txt")
+      == CommandResult { stdout: "line 5: reserved quilt display hall\n" }
+  })
+}
+
 test "odd files" with scenarios {
   with_tool(() => {
     write_file(

@@ -65,3 +65,20 @@ test "a display with no end date, and an allowance for life" with scenarios {
     """
   expect_run(input, CommandResult { exit_code: 1, stdout })
 }
+
+test "a booking at 0 lux is refused if it touches a window that's over" with scenarios {
+  input = """
+    today 2027-01-06
+    object veil 1000 lux-hours per 30 days
+    record veil display gala 2026-12-31 to 2026-12-31 500 lux 8 hours
+    reserve veil loan crate 2027-01-29 to 2027-01-29 0 lux 8 hours
+    reserve veil loan crate 2027-01-30 to 2027-01-30 0 lux 8 hours
+    """
+  stdout = """
+    line 3: recorded veil display gala, OVER THE ALLOWANCE: 2026-12-02 to 2026-12-31 has 4,000 lux-hours, 3,000 too many
+    line 4: REFUSED veil loan crate: 2026-12-31 to 2027-01-29 would have 4,000 lux-hours, 3,000 too many
+    line 5: reserved veil loan crate
+
+    """
+  expect_run(input, CommandResult { exit_code: 1, stdout })
+}

@@ -155,3 +155,20 @@ test "a try beside a display that's booked until 9999" with scenarios {
     """
   expect_run(input, CommandResult { stdout })
 }
+
+test "a try rescues one object while its label is new to another" with scenarios {
+  input = """
+    today 2027-01-06
+    object loan 2000 lux-hours per 10 days
+    object lace 1200 lux-hours per 10 days
+    reserve loan loan oslo 2028-02-27 to 2028-03-02 50 lux 8 hours
+    try loan lace display oslo 2028-02-28 to 2028-03-01 50 lux 8 hours
+    """
+  stdout = """
+    line 4: reserved loan loan oslo
+    line 5: fits loan display oslo in place of its reservation: 800 lux-hours to spare
+    line 5: fits lace display oslo: 0 lux-hours to spare
+
+    """
+  expect_run(input, CommandResult { stdout })
+}

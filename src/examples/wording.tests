@@ -27,3 +27,34 @@ test "exactly one hour or lux-hour is singular" with scenarios {
     """
   expect_run(input, CommandResult { exit_code: 1, stdout })
 }
+
+test "names that differ only in case get two budgets" with scenarios {
+  input = """
+    today 2027-01-06
+    object quilt 15000 lux-hours per 365 days
+    object Quilt 15000 lux-hours per 365 days
+    reserve quilt loan lyon 2027-11-01 to 2027-11-30 50 lux 8 hours
+    list Quilt
+    reserve Quilt loan lyon 2027-11-01 to 2027-11-30 50 lux 8 hours
+    """
+  stdout = """
+    line 4: reserved quilt loan lyon
+    line 5: Quilt has no displays or loans
+    line 6: reserved Quilt loan lyon
+
+    """
+  expect_run(input, CommandResult { stdout })
+}
+
+test "a point always begins the decimals" with scenarios {
+  input = """
+    today 2027-01-06
+    object card 15.000 lux-hours per 7 days
+    try card display peek 2027-02-01 to 2027-02-01 2 lux 7.30 hours
+    """
+  stdout = """
+    line 3: fits card display peek: 0.4 lux-hours to spare
+
+    """
+  expect_run(input, CommandResult { stdout })
+}
