@@ -1,26 +1,22 @@
-import ./light { DailyHours, Lux, LuxHours }
+import ./light { Lux, LuxHours }
+import ./samples { Few, Show }
 
-type Day = Int where 0 <= it <= 200
-type Few = Int where 0 <= it <= 12
+type Delay = Int where 0 <= it <= 140
 
-// The days are spread out enough to leave gaps, and the amounts are few enough to tie.
-data Show { first: Day, extra_days: Few, lux: Few }
-
-fn Show.lighting(self) -> Lighting {
-  Lighting {
-    period: Period { first: @first, last: @first + @extra_days },
-    lux: Lux(@lux),
-    hours: 1,
-  }
+// Sample shows crowd together. These open over 200 days, which leaves long gaps, and their amounts
+// are few enough to tie.
+fn spread_out(show: Show, delay: Delay) -> Lighting {
+  first = show.offset + delay
+  Lighting { period: Period { first, last: first + show.extra_days }, lux: Lux(show.lux), hours: 1 }
 }
 
 test "judging many periods at once agrees with judging each" (
-  shows: List<Show>,
+  shows: List<(Show, Delay)>,
   is_sorted: Bool,
-  limit: Day,
+  limit: u8,
   extra_days: Few,
 ) {
-  var lightings = shows.map(show => show.lighting())
+  var lightings = shows.map(((show, delay)) => spread_out(show, delay))
   if is_sorted { lightings.sort_by(lighting => lighting.period.first) }
   periods = lightings.map(lighting => lighting.period)
   allowance = Allowance { lux_hours: LuxHours(limit), window_days: extra_days + 1 }
