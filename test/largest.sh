@@ -1,15 +1,12 @@
 #!/bin/sh
 # Runs the built program, $PROGRAM, on the widest request that it allows, and on large files.
 set -eu
+. "$(dirname "$0")/helpers.sh"
 
 # Runs the file `in`, and checks the exit code and the last line of the output.
 expect_ending() {
-  code=0
-  "$PROGRAM" in > out || code=$?
-  if [ "$code" != "$1" ] || [ "$(tail -n 1 out)" != "$2" ]; then
-    echo "expected exit code $1 and '$2', but got $code and '$(tail -n 1 out)'"
-    exit 1
-  fi
+  expect_exit "$1" in
+  [ "$(tail -n 1 out)" = "$2" ] || fail "expected '$2', but got '$(tail -n 1 out)'"
 }
 
 # The longest window, the longest loan and the brightest light. The total is
@@ -34,7 +31,7 @@ awk 'BEGIN {
 }' > in
 expect_ending 1 "line 110001: REFUSED o10000 loan 2037: 2027-03-14 to 2037-03-10 would have\
  40,000 lux-hours, 4,000 too many"
-[ "$(grep -c REFUSED out)" = 10000 ]
+expect_count 10000 REFUSED
 
 # One object with 8,400 one-day records, which use up its allowance exactly.
 awk 'BEGIN {
@@ -62,7 +59,7 @@ awk 'BEGIN {
 }' > in
 expect_ending 1 "line 2003: AT RISK quilt display always: 2027-01-05 to 2028-01-04 would have\
  148,000 lux-hours, 1 too many"
-[ "$(grep -c 'AT RISK' out)" = 1 ]
+expect_count 1 'AT RISK'
 
 # 2,000 one-day loans, one more at the end of the calendar, and then 2,000 records, each of which
 # has to look at every loan. A last allowance, with the longest window, puts them all at risk.
@@ -79,7 +76,7 @@ awk 'BEGIN {
 }' > in
 expect_ending 1 "line 4004: AT RISK quilt loan last: 0000-01-01 to 9999-12-31 would have\
  1,600,400 lux-hours, 1 too many"
-[ "$(grep -c 'AT RISK' out)" = 2001 ]
+expect_count 2001 'AT RISK'
 
 # The widest try, beside a loan that fills the calendar. One more hundredth of a lux, for 24 hours on
 # each of 3,652,425 days, would be 876,582 lux-hours.
@@ -90,7 +87,7 @@ reserve quilt loan all 0000-01-01 to 9999-12-31 1 lux 1 hour
 try quilt display sun 0000-01-01 to 9999-12-31 92233720368547758.07 lux 24 hours
 END
 expect_ending 0 "line 4: later: none"
-grep -qx "line 4: dimmer: 0000-01-01 to 9999-12-31 0.01 lux 24 hours" out
+expect_count 1 '^line 4: dimmer: 0000-01-01 to 9999-12-31 0.01 lux 24 hours$'
 
 # 20 objects on show until 9999, and 200 tries of them all. The window that ends with the new show has
 # room for it once 40 of its days are after the old one.
@@ -122,8 +119,8 @@ BEGIN {
   ask("reserve", "7028-06-30 to 7028-07-09")
 }' > in
 expect_ending 1 "line 20004: reserved o0 display grand"
-grep -qx "line 20003: later: 7028-06-30 to 7028-07-09 50 lux 8 hours" out
-[ "$(grep -c 'NOT BOOKED' out)" = 9997 ]
+expect_count 1 '^line 20003: later: 7028-06-30 to 7028-07-09 50 lux 8 hours$'
+expect_count 9997 'NOT BOOKED'
 
 # The widest change, of a loan that has begun. Its first day still counts.
 cat > in <<'END'
@@ -145,4 +142,4 @@ awk 'BEGIN {
 }' > in
 expect_ending 1 "line 8002: REFUSED quilt loan 4000: 2027-03-14 to 2037-03-10 would have\
  3,200,000 lux-hours, 1 too many"
-[ "$(grep -c changed out)" = 3999 ]
+expect_count 3999 changed

@@ -1,17 +1,13 @@
 #!/bin/sh
 # Runs the built program, $PROGRAM, on files with far last days and long windows.
 set -eu
+. "$(dirname "$0")/helpers.sh"
 
 # Runs the file `in`, and checks the exit code and how many lines of the output match a pattern.
 # Each file takes well under a second, so the run is killed after five.
 expect_quickly() {
-  code=0
-  (ulimit -t 5; exec "$PROGRAM" in > out) || code=$?
-  count=$(grep -c "$3" out || true)
-  if [ "$code" != "$1" ] || [ "$count" != "$2" ]; then
-    echo "expected exit code $1 and $2 lines with '$3', but got $code and $count"
-    exit 1
-  fi
+  (ulimit -t 5; expect_exit "$1" in)
+  expect_count "$2" "$3"
 }
 
 # 5,000 objects, each on display with no end date.
