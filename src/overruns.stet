@@ -1,5 +1,5 @@
 // Judges the windows that touch a period against an allowance.
-import ./light { Allowance, Exposure, Lighting, Period, light_in, touches }
+import ./light { Allowance, Exposure, Lighting, Period, WindowDays, light_in, touches }
 import ./windows { Window, is_worst, worst_window }
 
 // A window that's over the allowance, and by how much.
@@ -84,8 +84,7 @@ pub fn worst_overruns(
 
   if periods.is_empty() { return [] }
 
-  // No window spans a gap this long, so one search would seldom settle the risks on both sides.
-  if not has_gap(periods, allowance.window_days + lightings.size) {
+  if not has_long_gap(periods, allowance.window_days, lightings.size) {
     days = until_last_opening(span(periods), lightings)
     proof windows.only_fades(lightings, days.last, allowance.window_days)
     worst = worst_overrun(lightings, days, allowance) else return List.filled(periods.size, none)
@@ -103,7 +102,15 @@ fn shares_a_day(window: Window, period: Period) -> Bool {
   window.start <= period.last and period.first < window.start + window.days
 }
 
-fn has_gap(periods: [Period], days: Int) -> Bool {
+// Whether the periods have a gap that isn't worth searching across. No window spans a gap that's
+// longer than itself, so if anything is over, a search across it is wasted. Without this test, 200
+// far-apart loans that were all at risk took four times as long.
+//
+// If nothing is over, it's the split that's wasted. That costs another pass over every lighting,
+// while crossing a gap costs at most about a step for each day. So a gap also needs a day for each
+// lighting. Without that, 400 weekly loans with a three-day window took seven times as long.
+fn has_long_gap(periods: [Period], window_days: WindowDays, lighting_count: Size) -> Bool {
+  days = window_days + lighting_count
   for i in 1..periods.size {
     if periods[i].first - periods[i - 1].last > days { return true }
   }
@@ -124,8 +131,10 @@ fn span(periods: [Period]) -> Period {
   all
 }
 
-// Cuts `period` short on the last day that any lighting begins. No window that begins after that
-// can be worse, so a display that's booked until 9999 doesn't widen the search.
+// Cuts `period` short on the last day that any lighting begins, since no window that begins after
+// that can be worse. Slopes would cross the rest cheaply, but only after sorting the lightings. The
+// cut often leaves so few days that `worst_window` visits them instead. Without it, 300 daily
+// records beside a display until 9999 took over twice as long.
 fn until_last_opening(period: Period, lightings: [Lighting]) -> Period {
   claim result.first == period.first and result.last <= period.last
   claim result.last == period.last
