@@ -3,6 +3,8 @@ import time { Date }
 import ./light { Exposure, Lighting, Period, WindowDays, light_from, light_in, light_on, touches }
 import ./slopes { slopes_across, window_slides }
 
+part proofs/windows
+
 // The `days` consecutive days that begin on day `start`, and the light in them. At least one of
 // them is on the calendar.
 pub data Window { start: Int, days: WindowDays, exposure: Exposure }
@@ -19,24 +21,6 @@ pub fn Window.period(self) -> Period {
     first: max(@start, light.first_calendar_day),
     last: min(@start + @days - 1, light.last_calendar_day),
   }
-}
-
-// The harm: staff add up the light between the dates that they were given, and get another total.
-pub proof fn dates_hold_the_light(window: Window, lightings: [Lighting]) {
-  spec dates = window.period()
-  claim light_in(lightings, dates.first, dates.last - dates.first + 1)
-    == light_in(lightings, window.start, window.days)
-
-  // The days that are cut off the window are dark.
-  prove every day: Int {
-    light.first_calendar_day <= day <= light.last_calendar_day or light_on(lightings, day) == 0
-  }
-
-  spec after = window.start + window.days
-  prove light_in(lightings, window.start, dates.first - window.start) == 0
-
-  // The same goes for the far end.
-  prove light_in(lightings, dates.last + 1, after - dates.last - 1) == 0
 }
 
 // Returns the light on each of the `count` days from day `from`. Each lighting is only marked where
@@ -154,16 +138,4 @@ fn worst_by_days(lightings: [Lighting], period: Period, days: WindowDays) -> Win
   }
 
   worst
-}
-
-// Once every lighting has begun, no later window has more light.
-pub proof fn only_fades(lightings: [Lighting], from: Int, days: Int) {
-  require days >= 1
-  claim if every lighting in lightings { lighting.period.first <= from } {
-    every start: Int {
-      if start >= from {
-        light_in(lightings, start, days) <= light_in(lightings, from, days)
-      }
-    }
-  }
 }
