@@ -32,7 +32,9 @@ pub const first_calendar_day = -719_528
 pub const last_calendar_day = 2_932_896
 
 // The longest window is the whole calendar, from year 0 to year 9999.
-pub type WindowDays = Int where 1 <= it <= 3_652_425
+pub const max_window_days = last_calendar_day - first_calendar_day + 1
+
+pub type WindowDays = Int where 1 <= it <= max_window_days
 
 // The most light that an object may get in any `window_days` consecutive days.
 pub data Allowance { lux_hours: LuxHours, window_days: WindowDays }

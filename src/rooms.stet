@@ -77,7 +77,7 @@ pub fn rooms_beside(lightings: [Lighting], allowance: Allowance, asked: Lighting
 }
 
 // Halves the slope until the ends of each part stand alike. Then one room holds all of that part's
-// windows to what its dimmer end has left, and another is just its brighter end.
+// windows to what its roomier end has left, and another is just its tighter end.
 fn add_rooms(edit rooms: List<Room>, slope: Slope, allowance: Allowance, asked: Lighting) {
   require slope.first > asked.period.first - allowance.window_days
   claim every other: Lighting {

@@ -5,7 +5,8 @@ import ./light { Lighting, Period, WindowDays, light_from, light_in, light_on }
 part proofs/slopes
 
 // The first day of a window, which may be well before the calendar's.
-pub type Start = Int where light.first_calendar_day - 3_652_425 <= it <= light.last_calendar_day
+pub type Start = Int
+  where light.first_calendar_day - light.max_window_days <= it <= light.last_calendar_day
 
 // The windows that begin on day `first` through day `last`. The first has `units` of light, and
 // each has `gain` more than the one before.

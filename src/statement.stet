@@ -87,7 +87,8 @@ fn parse_allowance(amount: Str, days: Str) -> Allowance {
   Allowance {
     lux_hours: light.read_lux_hours(amount)
       else fail wrong_number("0 to 922 trillion lux-hours, with at most 4 decimal places", amount),
-    window_days: parse_window_days(days) else fail wrong_number("1 to 3652425 days", days),
+    window_days: parse_window_days(days)
+      else fail wrong_number("1 to {light.max_window_days} days", days),
   }
 }
 

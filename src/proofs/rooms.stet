@@ -15,7 +15,7 @@ spec fn has_room(slope: Slope, allowance: Allowance, added: Lighting) -> Bool {
   every start in slope.first..slope.last + 1 { has_room_at(slope, allowance, added, start) }
 }
 
-// Whether the room is the slope's windows from `first` through `last`, held to the dimmer end.
+// Whether the room is the slope's windows from `first` through `last`, held to the roomier end.
 spec fn Room.spans(self, slope: Slope, allowance: Allowance, first: Int, last: Int) -> Bool {
   @days == allowance.window_days
     and @first == first
@@ -38,7 +38,7 @@ proof fn whole_is_fair(whole: Room, slope: Slope, allowance: Allowance, added: L
   prove left_at(slope, allowance, fullest) <= whole.units
 }
 
-// Where a slope's ends stand alike, its whole room and its brighter end's are all that it needs.
+// Where a slope's ends stand alike, its whole room and its tighter end's are all that it needs.
 proof fn two_rooms_decide(
   head: Room,
   tail: Room,
