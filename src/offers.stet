@@ -1,4 +1,6 @@
 // Finds the least change of each kind that makes a display or loan fit every one of some objects.
+//
+// src/README.md shows where this comes in the search.
 import time { DayNumber }
 import ./budget { Budget }
 import ./light { AnyHours, AnyLux, DailyHours, Lighting, Lux, Period }

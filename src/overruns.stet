@@ -1,4 +1,6 @@
 // Judges the windows that touch a period against an allowance.
+//
+// src/README.md shows where this comes in the search.
 import ./light { Allowance, Exposure, Lighting, Period, WindowDays, light_in, touches }
 import ./windows { Window, is_worst, worst_window }
 

@@ -1,5 +1,7 @@
 // Works out how much room is left in the windows that decide a try, so that many lightings can be
 // weighed against one object without adding up its light again.
+//
+// src/README.md shows where this comes in the search.
 import ./light { Allowance, Lighting, Period, WindowDays, light_in, touches }
 import ./overruns { fits }
 import ./slopes { Slope, Start, adds_its_days, days_inside, run_between, slopes_across }

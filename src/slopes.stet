@@ -1,5 +1,7 @@
 // Follows a window's light as it slides along the calendar, without visiting each day. The light
 // rises or falls evenly, except where a lighting begins or ends at one of the window's edges.
+//
+// src/README.md shows where this comes in the search.
 import ./light { Lighting, Period, WindowDays, light_from, light_in, light_on }
 
 part proofs/slopes

@@ -1,4 +1,4 @@
-// Reads one line of the command's file. README.md describes the format.
+// Reads one line of the command's file. ../README.md describes the format.
 import time { Date }
 import unicode
 import ./budget { Entry, Kind }

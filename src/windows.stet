@@ -1,4 +1,6 @@
 // Finds the window with the most light, among all those that touch a period.
+//
+// src/README.md shows where this comes in the search.
 import time { Date }
 import ./light { Exposure, Lighting, Period, WindowDays, light_from, light_in, light_on, touches }
 import ./slopes { slopes_across, window_slides }
