@@ -1,44 +1,211 @@
 # lightbudget
 
-A library, with a small command, that books museum objects for display only when every rolling
-period stays within the object's allowance of light, in lux-hours. A refusal names the worst window
-and its excess. Staff can ask first, and be told the longest show, the brightest lights, the most
-hours or the earliest later opening that would fit.
+Light fades textiles and drawings, so conservators limit an object's exposure in lux-hours, which is
+the brightness on it multiplied by the hours that it's lit. lightbudget is a library, with a small
+command, that keeps this budget.
 
-## The command
+Each object has an allowance, such as 15,000 lux-hours in any 365 days in a row. Each such stretch
+of days is called a window. A display or a loan is booked only if every window that it touches stays
+within the allowance. A refusal names the worst window and its excess, and staff can ask what would
+fit instead.
+
+## Booking a display
+
+Save the first block below as season.txt. Then build the command and run it, and it prints the
+second block.
 
     stet build               # writes tmp/main
     tmp/main season.txt      # with no file, it reads standard input
 
-With this in season.txt:
+```budget
+today 2027-01-06
+object quilt 15000 lux-hours per 365 days
+record quilt display autumn 2026-10-01 to 2026-10-20 50 lux 8 hours
+reserve quilt loan lyon 2027-11-01 to 2027-11-30 50 lux 8 hours
+reserve quilt display spring 2027-03-01 to 2027-03-10 50 lux 8 hours
+```
 
-    today 2027-01-06
-    object quilt 15000 lux-hours per 365 days
-    record quilt display autumn 2026-10-01 to 2026-10-20 50 lux 8 hours
-    reserve quilt loan lyon 2027-11-01 to 2027-11-30 50 lux 8 hours
-    reserve quilt display spring 2027-03-01 to 2027-03-10 50 lux 8 hours
-    # That was too much, so dim the lights.
-    reserve quilt display spring 2027-03-01 to 2027-03-10 37.5 lux 8 hours
-    today 2027-03-04
-    cancel quilt spring
+```output
+line 3: recorded quilt display autumn
+line 4: reserved quilt loan lyon
+line 5: REFUSED quilt display spring: 2026-12-01 to 2027-11-30 would have 16,000 lux-hours, 1,000 too many
+```
 
-it prints:
-
-    line 3: recorded quilt display autumn
-    line 4: reserved quilt loan lyon
-    line 5: REFUSED quilt display spring: 2026-12-01 to 2027-11-30 would have 16,000 lux-hours, 1,000 too many
-    line 7: reserved quilt display spring
-    line 9: canceled quilt spring, which frees 2027-03-04 to 2027-03-10
+The quilt was shown last autumn, and is promised to Lyon in November. The spring display is refused,
+because one window would hold both it and that loan. `autumn`, `lyon` and `spring` are labels, which
+you choose.
 
 The file is the whole record, and the command saves nothing. Its lines are carried out in order, so
 add new ones at the end, after a fresh `today` line, and the earlier answers stay as they were.
 
 **Never edit an old line. The program can't tell that you did.** It would decide every later line
 afresh, so a loan that has already taken place might be refused, and its light would no longer
-count. Add a `correct` or an `allowance` line at the end instead. Neither is ever refused for light,
-or changes an earlier answer. If a show that has ended didn't run as booked, correct it. Recording
-it again would count it twice. If it's still running and has had more light than was booked, don't
-wait: [record the extra](#a-running-show-thats-brighter-than-booked).
+count. [Add a line that puts it right](#putting-things-right) instead.
+
+## Everyday work
+
+The examples from here on continue the same season.txt. Add the first block of each to the end of
+the file, in the order shown. The command then prints its earlier answers, followed by the second
+block.
+
+### Asking what would fit
+
+A `try` books nothing. It says whether a show would fit, and if not, what would:
+
+```budget
+try quilt display spring 2027-03-01 to 2027-03-10 50 lux 8 hours
+```
+
+```output
+line 6: TOO MUCH quilt display spring: 2026-12-01 to 2027-11-30 would have 16,000 lux-hours, 1,000 too many
+line 6: shorter: 2027-03-01 to 2027-03-07 50 lux 8 hours
+line 6: dimmer: 2027-03-01 to 2027-03-10 37.5 lux 8 hours
+line 6: fewer hours: 2027-03-01 to 2027-03-10 50 lux 6 hours
+line 6: later: 2028-10-24 to 2028-11-02 50 lux 8 hours
+```
+
+A try may name several objects, and each gets a line, in the order named. One that fits gets a line
+like `fits quilt loan lyon: 3,000 lux-hours to spare`, which is what its worst window would have
+left. If any doesn't fit, the four offers follow, once. Each changes just one thing, as little as it
+can, and fits every object named. It's `none` if no such change would do. Offers weigh only light,
+so one may share days with another booking.
+
+### Booking an exhibition
+
+A `reserve` line that names several objects books all of them or none. Here some lace joins the
+quilt, and the lights have to be dimmed further for it:
+
+```budget
+object lace 2500 lux-hours per 365 days
+reserve quilt lace display spring 2027-03-01 to 2027-03-10 37.5 lux 8 hours
+reserve quilt lace display spring 2027-03-01 to 2027-03-10 30 lux 8 hours
+```
+
+```output
+line 8: NOT BOOKED quilt display spring
+line 8: REFUSED lace display spring: 2026-03-11 to 2027-03-10 would have 3,000 lux-hours, 500 too many
+line 9: reserved quilt display spring
+line 9: reserved lace display spring
+```
+
+If every object fits, each gets a reservation of its own, which is changed, canceled or corrected by
+itself. Otherwise each that doesn't fit is `REFUSED`, and each that does is `NOT BOOKED`. A booking
+that's refused takes no label, so it can be made again under the same one.
+
+### Canceling or changing a reservation
+
+Three days into the show, the lace is taken down, and the quilt is to stay two days longer:
+
+```budget
+today 2027-03-04
+cancel lace spring
+change quilt spring 2027-03-01 to 2027-03-12 30 lux 8 hours
+list quilt
+```
+
+```output
+line 11: canceled lace spring, which frees 2027-03-04 to 2027-03-10
+line 12: changed quilt display spring
+line 13: quilt display autumn 2026-10-01 to 2026-10-20 50 lux 8 hours
+line 13: quilt display spring 2027-03-01 to 2027-03-12 30 lux 8 hours
+line 13: quilt loan lyon 2027-11-01 to 2027-11-30 50 lux 8 hours
+```
+
+A show has begun once its first day is before today. Canceling it then keeps the days that were
+shown, under its label. Canceling it sooner frees the label too.
+
+A change fits if every window that its new days touch, from today on, would be within the allowance.
+Otherwise it's `REFUSED`, even if it asks for less light than before, and the reservation stays as
+it was. It's a bad line if the show has ended, or if its first or last day is moved to before today.
+
+**Once a show has begun, a change can move only its last day.** Write the first day and the lights
+as booked. Any other first day, lux or hours is a bad line, even for a show at 0 lux or 0 hours. To
+dim, brighten or postpone the rest of such a show, first
+[try it under its label](#saving-a-reservation-thats-at-risk). Then cancel it, and reserve what fits
+or is offered under a new label.
+
+## Putting things right
+
+### Correcting a past display, or an allowance
+
+If a show that has ended didn't run as written, add a `correct` line. Recording it again would count
+it twice. To give an object another allowance, add an `allowance` line. Neither is ever refused for
+light, or changes an earlier answer. Here the autumn display turns out to have run into December:
+
+```budget
+correct quilt autumn 2026-11-20 to 2026-12-10 50 lux 8 hours
+```
+
+```output
+line 14: corrected quilt display autumn, OVER THE ALLOWANCE: 2026-11-20 to 2027-11-19 has 18,880 lux-hours, 3,880 too many
+line 14: AT RISK quilt display spring: 2026-11-20 to 2027-11-19 would have 18,880 lux-hours, 3,880 too many
+line 14: AT RISK quilt loan lyon: 2026-11-20 to 2027-11-19 would have 18,880 lux-hours, 3,880 too many
+```
+
+A reservation is at risk if its days from today on touch a window that's over the allowance. After a
+`record`, a `correct`, an `allowance` or a `list`, the command names each of that object's
+reservations at risk, whether or not that line caused it. They're in `list`'s order, each with its
+worst such window, and they stay booked, for staff to decide on. An old warning stays among the
+answers too, so add a `list` to see what's at risk now.
+
+### Saving a reservation that's at risk
+
+Try dates and lights under the reservation's own label, and the object is judged as if that had just
+been canceled. If the show hasn't begun, copy any offer into a `change` line, as this does with the
+`later` one:
+
+```budget
+try quilt loan lyon 2027-11-01 to 2027-11-30 50 lux 8 hours
+change quilt lyon 2027-11-11 to 2027-12-10 50 lux 8 hours
+```
+
+```output
+line 15: TOO MUCH quilt loan lyon in place of its reservation: 2026-11-20 to 2027-11-19 would have 18,880 lux-hours, 3,880 too many
+line 15: shorter: 2027-11-01 to 2027-11-09 50 lux 8 hours
+line 15: dimmer: 2027-11-01 to 2027-11-30 24.47 lux 8 hours
+line 15: fewer hours: 2027-11-01 to 2027-11-30 50 lux 3.91 hours
+line 15: later: 2027-11-11 to 2027-12-10 50 lux 8 hours
+line 16: changed quilt loan lyon
+```
+
+A try begins today or later, so for a show that has begun, take just the last day from its `shorter`
+offer.
+
+### A running show that's brighter than booked
+
+A show can't be corrected until it has ended, but don't wait to count its light. Say that on
+2027-11-20, Lyon reports that it has been using 100 lux, and not 50. Record just the extra 50, up to
+yesterday, under a new label:
+
+```budget
+today 2027-11-20
+record quilt loan lyon-extra 2027-11-11 to 2027-11-19 50 lux 8 hours
+```
+
+```output
+line 18: recorded quilt loan lyon-extra, OVER THE ALLOWANCE: 2026-11-20 to 2027-11-19 has 18,480 lux-hours, 3,480 too many
+line 18: AT RISK quilt loan lyon: 2026-11-21 to 2027-11-20 would have 18,480 lux-hours, 3,480 too many
+```
+
+That light counts at once, so later bookings are judged on it. If the lights stay up, correct
+`lyon-extra` to a later last day as the days pass.
+
+The two entries add up to the true light, so they can stay as they are. **If you later correct the
+loan itself to its true lights, first correct the extra to 0 lux, or it's counted twice.** This is
+for a loan that stayed at 100 lux to its end:
+
+```budget
+today 2027-12-11
+correct quilt lyon-extra 2027-11-11 to 2027-11-19 0 lux 8 hours
+correct quilt lyon 2027-11-11 to 2027-12-10 100 lux 8 hours
+```
+
+```output
+line 20: corrected quilt loan lyon-extra
+line 21: corrected quilt loan lyon, OVER THE ALLOWANCE: 2026-12-11 to 2027-12-10 has 26,880 lux-hours, 11,880 too many
+```
+
+## The lines of a file
 
 | Line | What it does |
 |-|-|
@@ -63,97 +230,7 @@ wait: [record the extra](#a-running-show-thats-brighter-than-booked).
 - Lines end with LF or CR LF. Any other kind of line break inside a line is an error, even in a
   comment.
 
-After a `record`, a `correct`, an `allowance` or a `list`, it names each of that object's
-reservations whose days from today on touch a window that's over the allowance, whether or not that
-line caused it. They're in `list`'s order, each with its worst such window, and they stay, for staff
-to decide on. An old warning stays among the answers too, so add a `list` to see what's at risk now.
-With this added to season.txt:
-
-    correct quilt autumn 2026-11-20 to 2026-12-10 50 lux 8 hours
-
-it also prints:
-
-    line 10: corrected quilt display autumn, OVER THE ALLOWANCE: 2026-11-20 to 2027-11-19 has 16,900 lux-hours, 1,900 too many
-    line 10: AT RISK quilt loan lyon: 2026-11-20 to 2027-11-19 would have 16,900 lux-hours, 1,900 too many
-
-### A running show that's brighter than booked
-
-A show can't be corrected until it has ended. Say that `lyon` was booked at 50 lux, and on
-2027-11-20 Lyon reports that it has been using 100. Record just the extra 50, up to yesterday, under
-a new label:
-
-    today 2027-11-20
-    record quilt loan lyon-extra 2027-11-01 to 2027-11-19 50 lux 8 hours
-
-That light counts at once, so later bookings are judged on it. If the lights stay up, correct
-`lyon-extra` to a later last day as the days pass.
-
-The two entries add up to the true light, so they can stay as they are. **If you later correct the
-loan itself to its true lights, first correct the extra to 0 lux, or it's counted twice.** For a
-loan that stayed at 100 lux to its end:
-
-    today 2027-12-01
-    correct quilt lyon-extra 2027-11-01 to 2027-11-19 0 lux 8 hours
-    correct quilt lyon 2027-11-01 to 2027-11-30 100 lux 8 hours
-
-### Asking what would fit
-
-If season.txt had this as its line 5:
-
-    try quilt display spring 2027-03-01 to 2027-03-10 50 lux 8 hours
-
-it would print:
-
-    line 5: TOO MUCH quilt display spring: 2026-12-01 to 2027-11-30 would have 16,000 lux-hours, 1,000 too many
-    line 5: shorter: 2027-03-01 to 2027-03-07 50 lux 8 hours
-    line 5: dimmer: 2027-03-01 to 2027-03-10 37.5 lux 8 hours
-    line 5: fewer hours: 2027-03-01 to 2027-03-10 50 lux 6 hours
-    line 5: later: 2028-10-24 to 2028-11-02 50 lux 8 hours
-
-Each object gets a line, in the order named. One that fits gets a line like `fits quilt loan lyon:
-3,000 lux-hours to spare`, which is what its worst window would have left. If any doesn't fit, the
-four offers follow, once. Each changes just one thing, as little as it can, and fits every object
-named. It's `none` if no such change would do. Offers weigh only light, so one may share days with
-another booking.
-
-To see how to save a reservation that's at risk, try new dates or lights under its label. That
-object is judged as if the reservation had just been canceled, and its line says `in place of its
-reservation`.
-
-### Changing a reservation
-
-To take a try's offer for a show that hasn't begun, copy it into a `change` line. Line 10 above put
-the loan at risk, so add:
-
-    try quilt loan lyon 2027-11-01 to 2027-11-30 50 lux 8 hours
-
-One of its offers is `dimmer: 2027-11-01 to 2027-11-30 37.5 lux 8 hours`. Then add:
-
-    change quilt lyon 2027-11-01 to 2027-11-30 37.5 lux 8 hours
-
-which prints:
-
-    line 12: changed quilt loan lyon
-
-A change fits if every window that its new days touch, from today on, would be within the allowance.
-Otherwise it's `REFUSED`, even if it asks for less light than before, and the reservation stays as
-it was. It changes one object, so the rest of an exhibition stays as booked. It's a bad line if the
-show has ended, or if its first or last day is moved to before today.
-
-**Once a show's first day is before today, a change can move only its last day.** Write the first
-day and the lights as booked. Any other first day, lux or hours is a bad line, even for a show at 0
-lux or 0 hours. A try begins today or later, so take just the last day from its `shorter` offer. To
-dim, brighten or postpone the rest of such a show, try it under its label. Then cancel it, and
-reserve what fits or is offered under a new label, since the days that were shown keep the old one.
-
-### Booking an exhibition
-
-If every object in a `reserve` line fits, each gets a reservation of its own, which is changed,
-canceled or corrected by itself. Otherwise none is booked, and no label is taken. Each that doesn't
-fit is `REFUSED`, and each that does is `NOT BOOKED`. No object may be named twice, in a `reserve`
-or a `try`.
-
-### Exit codes
+## Exit codes
 
 It exits with 0 if all went well, and with 1 if a booking or a change was refused, a record or a
 correction was flagged, or a reservation was at risk. A try that's too much doesn't count. If the
@@ -203,15 +280,11 @@ A lone Budget takes `today` with each request. It remembers the latest, even fro
 failed, and rejects an earlier one with `Mistake.today_goes_back`. Its `at_risk(today)` and
 `ask(entry, today)` reject an earlier date too, but only read, so they don't remember a later one.
 
-A request makes one search, whose time goes by the object's number of entries. However far off the
-last day and however long the window, it's at most about that of sorting them. 5,000 displays until
-9999 took 0.01 seconds, and so did 2,000 records with the longest window. A million bookings with
-ten-year windows took 2 seconds, and a century of one-day records for one object took 23. Finding
-the reservations at risk usually takes one more such search, across them all, and at worst about two
-for each. One object with 4,000 reservations and then 4,000 records took 1.5 seconds.
+## How long it takes
 
-Asking takes one search for each object, and the offers add a sort of its entries. 5,000 tries that
-ran for 7,000 years, each beside a display until 9999 and with the longest window, took 0.1 seconds.
+Far-off last days and long windows don't slow it down, so a permanent display can be booked until
+9999-12-31. A million bookings, spread over many objects, take a few seconds. What takes longer is
+many thousands of entries for one object: a century of daily records takes about half a minute.
 
 ## What's proved
 
@@ -314,6 +387,11 @@ A day-by-day model (src/model/) checks a Collection, a lone Budget and the comma
 output and exit code, on generated histories. These have up to three objects, fractional amounts,
 changes, corrections, new allowances, tries, exhibitions, dates that go backward, and windows of up
 to ten days. The offers are also compared with a search of every candidate, near both ends of the
-calendar too. Large files have examples.
+calendar too. The tests also run some large files, and this page's season.txt.
 
 Overflow, indexes and types' ranges that the compiler can't rule out are checked at run time.
+
+## Working on the code
+
+[src/README.md](src/README.md) is a guide to the code, its claims and its tests. `stet prove` proves
+the claims, and `stet test --scripts` runs the tests.

@@ -169,7 +169,7 @@ test "a running loan's first day and lights have to stay as booked" with scenari
   expect_run(input, CommandResult { exit_code: 2, stderr: "lightbudget: line 5: {complaint}\n" })
 }
 
-test "README's loan at risk is saved by any of a try's offers" with scenarios {
+test "a loan at risk is saved by any of a try's offers" with scenarios {
   offer = each(
     "2027-11-01 to 2027-11-14 50 lux 8 hours",
     "2027-11-01 to 2027-11-30 37.5 lux 8 hours",

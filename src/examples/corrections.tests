@@ -77,7 +77,7 @@ test "a running loan that's too bright can't be corrected, but staff are told wh
   })
 }
 
-test "README's extra light counts at once, and just once after the loan is corrected"
+test "a running loan's extra light counts at once, and just once after the loan is corrected"
     with scenarios {
   input = """
     today 2027-01-06
