@@ -112,7 +112,8 @@ line 13: quilt loan lyon 2027-11-01 to 2027-11-30 50 lux 8 hours
 ```
 
 A show has begun once its first day is before today. Canceling it then keeps the days that were
-shown, under its label. Canceling it sooner frees the label too.
+shown, under its label. Canceling it sooner frees the label too. A cancel frees today's light, so
+**after closing time, move `today` on to tomorrow first.**
 
 A change fits if every window that its new days touch, from today on, would be within the allowance.
 Otherwise it's `REFUSED`, even if it asks for less light than before, and the reservation stays as
@@ -130,7 +131,7 @@ or is offered under a new label.
 
 If a show that has ended didn't run as written, add a `correct` line. Recording it again would count
 it twice. To give an object another allowance, add an `allowance` line. Neither is ever refused for
-light, or changes an earlier answer. Here the autumn display turns out to have run into December:
+light, or changes an earlier answer. Here the autumn display was recorded with the wrong dates:
 
 ```budget
 correct quilt autumn 2026-11-20 to 2026-12-10 50 lux 8 hours
@@ -226,6 +227,7 @@ line 21: corrected quilt loan lyon, OVER THE ALLOWANCE: 2026-12-11 to 2027-12-10
   `15.000 lux-hours` is fifteen, not fifteen thousand.
 - A name or a label is one word. No two of an object's displays and loans may share a label.
 - Names and labels are compared exactly, so `Quilt` and `quilt` get two budgets.
+- No object may be named twice in a `reserve` or a `try`.
 - Blank lines, and lines that begin with `#`, are skipped.
 - Lines end with LF or CR LF. Any other kind of line break inside a line is an error, even in a
   comment.
